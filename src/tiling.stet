@@ -1,0 +1,133 @@
+// The hyperbolic plane, tiled with square rooms that meet five to a corner.
+//
+// Rooms lie in rings around home. Each ring holds the rooms that touch the ring inside it, at a
+// side or only at a corner, and the rings have 12, 48, 180, 672… rooms. Every room is the parent of
+// a run of rooms in the next ring, so a room's address is the list of which child to take, ring by
+// ring, from home. Each room has exactly one address, and no address is ever rounded or cut short.
+
+// The sides of a room are numbered clockwise. The same numbers count quarter turns to the right.
+pub type Side = Int where 0 <= it < 4
+
+// Which child of its parent a room is, counting clockwise.
+type Digit = u8
+
+// A spoke room shares a side with its parent, and a corner room shares only a corner.
+pub type Kind = home | spoke | corner
+
+// The ways out of a room that don't lead to the next ring.
+pub type Way = inward | clockwise | counterclockwise
+
+type Exit = outward(child: Digit) | by(Way)
+
+// Two corner rooms fit around the pillar between two outward sides of a room, and one fits around
+// the pillar where the room meets its clockwise neighbor. So a spoke's children are a spoke and a
+// corner, a corner's are spoke, corner, corner, spoke, corner, and every third child is a spoke.
+table last_child(kind: Kind) -> Digit {
+  :home   => 11
+  :spoke  => 1
+  :corner => 4
+}
+
+fn kind_at(address: [Digit]) -> Kind {
+  last = address.last() else return :home
+  if last % 3 == 0 { :spoke } else { :corner }
+}
+
+table exit(kind: Kind, side: Side) -> Exit {
+  _       | 0 => :outward(0)
+  :home   | 1 => :outward(3)
+  :home   | 2 => :outward(6)
+  :home   | _ => :outward(9)
+  :spoke  | 1 => :by(:clockwise)
+  :spoke  | 2 => :by(:inward)
+  :corner | 1 => :outward(3)
+  :corner | 2 => :by(:clockwise)
+  _       | _ => :by(:counterclockwise)
+}
+
+pub type Room { pub readonly address: List<Digit> }
+
+pub fn Room.home() -> Room { Room { address: [] } }
+
+pub fn Room.kind(self) -> Kind { kind_at(@address) }
+
+pub fn Room.is_home(self) -> Bool { @address.is_empty() }
+
+pub fn Room.ring(self) -> Size { @address.size }
+
+pub fn Room.has_way(self, way: Way) -> Bool {
+  if way is :inward { @kind() is :spoke } else { not @is_home() }
+}
+
+// Returns the side that `way` goes through.
+pub fn Room.side_of(self, way: Way) -> Side {
+  require @has_way(way)
+
+  match way {
+    :inward => 2
+    :clockwise => if @kind() is :spoke { 1 } else { 2 }
+    :counterclockwise => 3
+  }
+}
+
+// Returns the room that `way` leads to.
+pub fn Room.neighbor(self, way: Way) -> Room {
+  require @has_way(way)
+
+  match way {
+    :inward => Room { address: copy @address[..@address.size - 1] }
+    :clockwise => Room { address: count_up(@address) }
+    :counterclockwise => Room { address: count_down(@address) }
+  }
+}
+
+// Going around a ring turns the address like an odometer. These are loops and not recursions,
+// because a carry can run through an address of any length.
+fn count_up(address: [Digit]) -> List<Digit> {
+  var next = copy address
+  for at in reverse 0..address.size {
+    if address[at] < last_child(kind_at(address[..at])) {
+      next[at] += 1
+      return next
+    }
+
+    next[at] = 0
+  }
+
+  next
+}
+
+fn count_down(address: [Digit]) -> List<Digit> {
+  var previous = copy address, kept = address.size
+  while kept > 0 and address[kept - 1] == 0 { kept -= 1 }
+  if kept > 0 { previous[kept - 1] -= 1 }
+  for at in kept..address.size { previous[at] = last_child(kind_at(previous[..at])) }
+  previous
+}
+
+// A room, and the side of it that someone faces.
+pub data Pose { room: Room, facing: Side }
+
+pub fn Pose.turned(self, quarters_right: Side) -> Pose {
+  Pose { room: @room, facing: (@facing + quarters_right) % 4 }
+}
+
+// Returns the pose just across the side ahead, looking back at it.
+pub fn Pose.opposite(self) -> Pose {
+  match exit(@room.kind(), @facing) {
+    :outward(child) => Pose { room: Room { address: @room.address + [child] }, facing: 2 }
+    :by(way) => {
+      room = @room.neighbor(way)
+      facing = match way {
+        :inward => Int(@room.address[@room.ring() - 1]) / 3
+        :clockwise => room.side_of(:counterclockwise)
+        :counterclockwise => room.side_of(:clockwise)
+      }
+
+      Pose { room, facing }
+    }
+  }
+}
+
+// Returns the pose after one step straight ahead, whether or not a wall is there.
+pub fn Pose.stepped(self) -> Pose { @opposite().turned(2) }
