@@ -5,6 +5,8 @@
 // a run of rooms in the next ring, so a room's address is the list of which child to take, ring by
 // ring, from home. Each room has exactly one address, and no address is ever rounded or cut short.
 
+part proofs/tiling
+
 // The sides of a room are numbered clockwise. The same numbers count quarter turns to the right.
 pub type Side = Int where 0 <= it < 4
 
@@ -29,6 +31,8 @@ table last_child(kind: Kind) -> Digit {
 }
 
 fn kind_at(address: [Digit]) -> Kind {
+  claim result == kind_of(address)
+
   last = address.last() else return :home
   if last % 3 == 0 { :spoke } else { :corner }
 }
@@ -46,6 +50,7 @@ table exit(kind: Kind, side: Side) -> Exit {
 }
 
 pub type Room { pub readonly address: List<Digit> }
+  claim is_address(@address)
 
 pub fn Room.home() -> Room { Room { address: [] } }
 
@@ -73,6 +78,7 @@ pub fn Room.side_of(self, way: Way) -> Side {
 // Returns the room that `way` leads to.
 pub fn Room.neighbor(self, way: Way) -> Room {
   require @has_way(way)
+  claim never panics
 
   match way {
     :inward => Room { address: copy @address[..@address.size - 1] }
@@ -84,8 +90,13 @@ pub fn Room.neighbor(self, way: Way) -> Room {
 // Going around a ring turns the address like an odometer. These are loops and not recursions,
 // because a carry can run through an address of any length.
 fn count_up(address: [Digit]) -> List<Digit> {
+  claim result == after(address)
+
   var next = copy address
   for at in reverse 0..address.size {
+    invariant next.size == address.size and next[..at] == address[..at]
+    invariant after(address) == after(address[..at]) + next[at..]
+
     if address[at] < last_child(kind_at(address[..at])) {
       next[at] += 1
       return next
@@ -98,10 +109,18 @@ fn count_up(address: [Digit]) -> List<Digit> {
 }
 
 fn count_down(address: [Digit]) -> List<Digit> {
+  claim result == before(address)
+  claim terminates
+
   var previous = copy address, kept = address.size
   while kept > 0 and address[kept - 1] == 0 { kept -= 1 }
   if kept > 0 { previous[kept - 1] -= 1 }
-  for at in kept..address.size { previous[at] = last_child(kind_at(previous[..at])) }
+  for at in kept..address.size {
+    invariant previous.size == address.size and previous[..at] == before(address[..at])
+
+    previous[at] = last_child(kind_at(previous[..at]))
+  }
+
   previous
 }
 
@@ -114,6 +133,8 @@ pub fn Pose.turned(self, quarters_right: Side) -> Pose {
 
 // Returns the pose just across the side ahead, looking back at it.
 pub fn Pose.opposite(self) -> Pose {
+  claim spot_of(result) == across(spot_of(self))
+
   match exit(@room.kind(), @facing) {
     :outward(child) => Pose { room: Room { address: @room.address + [child] }, facing: 2 }
     :by(way) => {
@@ -131,3 +152,26 @@ pub fn Pose.opposite(self) -> Pose {
 
 // Returns the pose after one step straight ahead, whether or not a wall is there.
 pub fn Pose.stepped(self) -> Pose { @opposite().turned(2) }
+
+// A step can always be taken back, and it never stays in the same room.
+pub proof fn steps_can_be_undone(pose: Pose) {
+  claim pose.opposite().opposite() == pose
+  claim pose.opposite().room != pose.room
+
+  across_twice(spot_of(pose))
+}
+
+// Stepping and turning right goes through five different rooms, and then is back as it began.
+pub proof fn five_rooms_meet_at_a_pillar(a: Pose, b: Pose, c: Pose, d: Pose, e: Pose) {
+  require b == a.stepped().turned(1), c == b.stepped().turned(1)
+  require d == c.stepped().turned(1), e == d.stepped().turned(1)
+  claim e.stepped().turned(1) == a
+  claim a.room != b.room and a.room != c.room and a.room != d.room and a.room != e.room
+
+  prove spot_of(b) == around(spot_of(a))
+  prove spot_of(c) == around(spot_of(b))
+  prove spot_of(d) == around(spot_of(c))
+  prove spot_of(e) == around(spot_of(d))
+
+  every_pillar_closes(spot_of(a))
+}
