@@ -1,0 +1,110 @@
+// The walls of an endless maze. Nothing is stored: whether a side has a door follows from the seed
+// and the two rooms' addresses, so it can't depend on how or when anyone got there.
+//
+// Every room has one way home, which is along its ring to a gate and then inward, and each of those
+// ways is a door. That alone would make a tree. Loops come from also opening the wall between two
+// rooms whose ways home are the same length, give or take a step. Such a door can offer a second
+// shortest route but never a shorter one, so a hint needs no search.
+import xxh
+import ./tiling { Pose, Room, Side, Way }
+
+// How many spoke rooms in a hundred are gates. With fewer, the corridors are longer.
+const gate_percent = 20
+
+// How many corner rooms in a hundred are courtyards.
+const courtyard_percent = 20
+
+// The most rooms that lead back to a gate from its clockwise side. The rest lead on to the next.
+const longest_reach = 5
+
+// How many steps two rooms' ways home are followed, to see whether they're equally long.
+const longest_loop = 12
+
+// Only this much of an address is hashed, so that a hash costs the same at any distance.
+const hashed_digits = 32
+
+pub data Maze { seed: u64 }
+
+// Returns random bits that belong to this room of this maze.
+pub fn Maze.luck(self, room: Room) -> u64 {
+  xxh.xxh64(room.address.last_items(hashed_digits), @seed +% u64(room.ring()))
+}
+
+// A courtyard has no walls around its outer pillars, so that a player can circle them. Chance alone
+// leaves too few such pillars.
+fn Maze.is_courtyard(self, room: Room) -> Bool {
+  match room.kind() {
+    :home => true
+    :corner => @luck(room) % 100 < courtyard_percent
+    :spoke => false
+  }
+}
+
+// A gate is a room with a door to the ring inside it. Returns its reach, or none if it isn't a
+// gate. A ring's first room is always a gate, so that no ring is cut off.
+fn Maze.gate_reach(self, room: Room) -> Int? {
+  if room.kind() is not :spoke { return none }
+  if @is_courtyard(room.neighbor(:inward)) { return 1 }
+  luck = @luck(room)
+  is_gate = luck % 100 < gate_percent or room.address.all(digit => digit == 0)
+  if is_gate { Int(luck / 100 % (longest_reach + 1)) } else { none }
+}
+
+fn Maze.way_home(self, room: Room) -> Way {
+  require not room.is_home()
+
+  if @gate_reach(room) is not none { return :inward }
+  var behind = copy room
+  for distance in 1..=longest_reach {
+    behind = behind.neighbor(:counterclockwise)
+    if @gate_reach(behind) is some(reach) {
+      return if distance <= reach { :counterclockwise } else { :clockwise }
+    }
+  }
+
+  :clockwise
+}
+
+fn Maze.toward_home(self, room: Room) -> Room {
+  require not room.is_home()
+
+  room.neighbor(@way_home(room))
+}
+
+// Two neighbors have a door if one leads to the other, or if their ways home soon join, with one at
+// most a step ahead of the other.
+fn Maze.has_door(self, one: Room, other: Room) -> Bool {
+  var a = copy one, b = copy other
+  for _ in 0..longest_loop {
+    if a == b { return true }
+    if a.is_home() { return @toward_home(b).is_home() }
+    if b.is_home() { return @toward_home(a).is_home() }
+    next_a = @toward_home(a)
+    next_b = @toward_home(b)
+    if next_a == b or next_b == a { return true }
+    (a, b) = (next_a, next_b)
+  }
+
+  false
+}
+
+// Returns whether the side that `pose` faces has a door.
+pub fn Maze.is_open(self, pose: Pose) -> Bool { @has_door(pose.room, pose.opposite().room) }
+
+// Returns the side whose door begins a shortest route home.
+pub fn Maze.hint(self, room: Room) -> Side {
+  require not room.is_home()
+
+  room.side_of(@way_home(room))
+}
+
+// Returns the length of a shortest route home.
+pub fn Maze.steps_home(self, from: Room) -> Size {
+  var room = copy from, steps = 0
+  while not room.is_home() {
+    room = @toward_home(room)
+    steps += 1
+  }
+
+  steps
+}
