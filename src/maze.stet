@@ -8,6 +8,8 @@
 import xxh
 import ./tiling { Pose, Room, Side, Way }
 
+part proofs/maze
+
 // How many spoke rooms in a hundred are gates. With fewer, the corridors are longer.
 const gate_percent = 20
 
@@ -52,6 +54,7 @@ fn Maze.gate_reach(self, room: Room) -> Int? {
 
 fn Maze.way_home(self, room: Room) -> Way {
   require not room.is_home()
+  claim room.has_way(result)
 
   if @gate_reach(room) is not none { return :inward }
   var behind = copy room
@@ -67,6 +70,8 @@ fn Maze.way_home(self, room: Room) -> Way {
 
 fn Maze.toward_home(self, room: Room) -> Room {
   require not room.is_home()
+  claim never panics
+  claim terminates
 
   room.neighbor(@way_home(room))
 }
@@ -74,8 +79,12 @@ fn Maze.toward_home(self, room: Room) -> Room {
 // Two neighbors have a door if one leads to the other, or if their ways home soon join, with one at
 // most a step ahead of the other.
 fn Maze.has_door(self, one: Room, other: Room) -> Bool {
+  claim result == @ways_join(one, other, longest_loop)
+
   var a = copy one, b = copy other
-  for _ in 0..longest_loop {
+  for followed in 0..longest_loop {
+    invariant @ways_join(one, other, longest_loop) == @ways_join(a, b, longest_loop - followed)
+
     if a == b { return true }
     if a.is_home() { return @toward_home(b).is_home() }
     if b.is_home() { return @toward_home(a).is_home() }
@@ -100,11 +109,79 @@ pub fn Maze.hint(self, room: Room) -> Side {
 
 // Returns the length of a shortest route home.
 pub fn Maze.steps_home(self, from: Room) -> Size {
+  claim @hints_lead_home(from, result) and not @hints_lead_home(from, result - 1)
+
   var room = copy from, steps = 0
   while not room.is_home() {
+    invariant every total: Int {
+      @hints_lead_home(from, total) == @hints_lead_home(room, total - steps)
+    }
+
+    prove every left: Int {
+      @hints_lead_home(room, left) == @hints_lead_home(@toward_home(room), left - 1)
+    }
+
     room = @toward_home(room)
     steps += 1
   }
 
   steps
+}
+
+// Whether following hints from `room` gets home in at most `steps` steps.
+pub spec fn Maze.hints_lead_home(self, room: Room, steps: Int) -> Bool {
+  decreases steps
+
+  if steps <= 0 { return steps == 0 and room.is_home() }
+  room.is_home() or @hints_lead_home(@toward_home(room), steps - 1)
+}
+
+pub proof fn walls_have_two_sides(maze: Maze, pose: Pose) {
+  claim maze.is_open(pose.opposite()) == maze.is_open(pose)
+
+  tiling.steps_can_be_undone(pose)
+  joining_is_mutual(maze, pose.room, pose.opposite().room, longest_loop)
+}
+
+// A hint points through a door, and the room beyond it is a step nearer by the hints' own count.
+pub proof fn hints_point_through_doors(maze: Maze, hinted: Pose, steps: Int) {
+  require not hinted.room.is_home(), hinted.facing == maze.hint(hinted.room)
+  claim maze.is_open(hinted)
+  claim maze.hints_lead_home(hinted.room, steps)
+    == maze.hints_lead_home(hinted.stepped().room, steps - 1)
+
+  prove hinted.opposite().room == maze.toward_home(hinted.room)
+}
+
+// No door changes the number of steps home by more than one.
+pub proof fn no_door_is_a_shortcut(maze: Maze, door: Pose, steps: Int) {
+  require maze.is_open(door)
+  claim if maze.hints_lead_home(door.room, steps) {
+    maze.hints_lead_home(door.stepped().room, steps + 1)
+  }
+
+  claim if maze.hints_lead_home(door.stepped().room, steps) {
+    maze.hints_lead_home(door.room, steps + 1)
+  }
+
+  joining_is_mutual(maze, door.room, door.opposite().room, longest_loop)
+  joined_ways_are_close(maze, door.room, door.opposite().room, longest_loop, steps)
+  joined_ways_are_close(maze, door.opposite().room, door.room, longest_loop, steps)
+}
+
+// Take any route that ends at home, given as the pose before each step and then a pose at home.
+// Following hints from its start gets home in no more steps.
+pub proof fn no_route_beats_the_hints(maze: Maze, route: [Pose]) {
+  require route.size > 0, route[route.size - 1].room.is_home()
+  require every at in 1..route.size {
+    maze.is_open(route[at - 1]) and route[at - 1].stepped().room == route[at].room
+  }
+
+  claim maze.hints_lead_home(route[0].room, route.size - 1)
+  decreases route.size
+
+  if route.size > 1 {
+    no_route_beats_the_hints(maze, route[1..])
+    no_door_is_a_shortcut(maze, route[0], route.size - 2)
+  }
 }

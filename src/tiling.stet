@@ -79,6 +79,7 @@ pub fn Room.side_of(self, way: Way) -> Side {
 pub fn Room.neighbor(self, way: Way) -> Room {
   require @has_way(way)
   claim never panics
+  claim terminates
 
   match way {
     :inward => Room { address: copy @address[..@address.size - 1] }
