@@ -128,7 +128,7 @@ fn count_down(address: [Digit]) -> List<Digit> {
 // A room, and the side of it that someone faces.
 pub data Pose { room: Room, facing: Side }
 
-pub fn Pose.turned(self, quarters_right: Side) -> Pose {
+pub fn Pose.turned(take self, quarters_right: Side) -> Pose {
   Pose { room: @room, facing: (@facing + quarters_right) % 4 }
 }
 

@@ -1,0 +1,43 @@
+// Someone in the maze. They start at home, and every later move goes through `Walker.make`.
+import ./maze { Maze }
+import ./tiling { Pose, Room, Side }
+
+pub type Move = forward | backward | turn_left | turn_right
+
+pub type Walker { pub readonly maze: Maze, pub readonly pose: Pose, pub readonly steps: Size = 0 }
+  // Home is always within reach, and never more steps away than have been walked.
+  claim @maze.hints_lead_home(@pose.room, @steps)
+
+pub fn Walker.new(maze: Maze, facing: Side) -> Walker {
+  claim result.pose.room.is_home() and result.steps == 0
+
+  Walker { maze, pose: Pose { room: Room.home(), facing } }
+}
+
+// Returns false if a wall is in the way. A step backward leaves the walker facing the same way.
+pub fn Walker.make(edit self, move: Move) -> Bool {
+  claim @maze == old @maze
+  claim if not result { self == old self }
+  claim match move {
+    :forward => result == @maze.is_open(old @pose)
+    :backward => result == @maze.is_open((old @pose).turned(2))
+    :turn_left | :turn_right => result and @pose.room == old @pose.room and @steps == old @steps
+  }
+
+  claim if result and move is :forward { @pose == (old @pose).stepped() }
+  claim if result and move is :backward { @pose == (old @pose).turned(2).opposite() }
+
+  match move {
+    :turn_left => @pose = @pose.turned(3)
+    :turn_right => @pose = @pose.turned(1)
+    :forward | :backward => {
+      door = @pose.turned(if move is :forward { 0 } else { 2 })
+      if not @maze.is_open(door) { return false }
+      proof maze.no_door_is_a_shortcut(@maze, door, @steps)
+      @pose = if move is :forward { door.stepped() } else { door.opposite() }
+      @steps += 1
+    }
+  }
+
+  true
+}
