@@ -60,6 +60,12 @@ pub fn Room.is_home(self) -> Bool { @address.is_empty() }
 
 pub fn Room.ring(self) -> Size { @address.size }
 
+// Returns one of four shades, such that no two rooms that share a side have the same one.
+pub fn Room.shade(self) -> Int {
+  last = @address.last() else return 0
+  if last % 3 == 0 { @ring() % 2 } else { 1 + Int(last % 3) }
+}
+
 pub fn Room.has_way(self, way: Way) -> Bool {
   if way is :inward { @kind() is :spoke } else { not @is_home() }
 }

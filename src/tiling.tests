@@ -25,6 +25,13 @@ test "turning round and stepping undoes a step" (turns: List<Side>) {
   expect pose.stepped().turned(2).stepped().turned(2) == pose
 }
 
+test "neighbors have different shades" (turns: List<Side>) {
+  pose = pose_after(turns)
+  for side in 0..4 {
+    expect pose.turned(side).stepped().room.shade() != pose.room.shade()
+  }
+}
+
 // The rest compares addresses with a model that knows nothing of rings: exact coordinates on the
 // hyperboloid t² - φ(x² + y²) = 1, where φ is the golden ratio. Neighboring rooms' centers are a
 // distance d apart, where cosh d = φ, so every coordinate has the form a + bφ for whole a and b.

@@ -1,0 +1,186 @@
+// Paints the maze as a disk of colored characters.
+//
+// Each cell is four pixels, drawn with a quadrant block. Walls and pillars are always the block's
+// ink and floors are its background, so the maze can still be read on a terminal with no colors.
+import extra/tui { Color, Frame, Style }
+import ./maze { Maze }
+import ./sight { Point, Seen, Sight }
+import ./tiling { Pose, Room }
+
+// What there is to draw.
+pub data Scene { maze: Maze, pose: Pose }
+
+data Rgb { red: F64, green: F64, blue: F64 }
+
+fn rgb(red: u8, green: u8, blue: u8) -> Rgb {
+  Rgb { red: F64(red), green: F64(green), blue: F64(blue) }
+}
+
+// Returns the color that's `share` of the way from this one to `other`.
+fn Rgb.mixed(self, other: Rgb, share: F64) -> Rgb {
+  Rgb {
+    red: @red + (other.red - @red) * share,
+    green: @green + (other.green - @green) * share,
+    blue: @blue + (other.blue - @blue) * share,
+  }
+}
+
+fn channel(value: F64) -> u8 { u8(value.round().to_int_clamped(0, 255)) }
+
+fn Rgb.color(self) -> Color { :rgb(channel(@red), channel(@green), channel(@blue)) }
+
+const fog_color = rgb(18, 18, 30)
+const wall_color = rgb(225, 222, 235)
+const pillar_color = rgb(255, 255, 255)
+const player_color = rgb(255, 95, 95)
+const home_color = rgb(255, 175, 0)
+
+// A room keeps its color, which gives the player something to remember it by. These are all among
+// the standard 256, since other dark colors turn gray on a terminal that has only those.
+// Each row is for one of the tiling's shades, so neighbors never look alike.
+const floor_colors = [
+  [rgb(0, 0, 135), rgb(0, 95, 175)],
+  [rgb(95, 95, 175), rgb(95, 95, 95)],
+  [rgb(0, 95, 0), rgb(0, 95, 95)],
+  [rgb(95, 0, 135), rgb(95, 0, 95)],
+]
+
+// These are lengths in the plane, where a room is about 1.06 wide.
+const wall_radius = 0.045
+const pillar_radius = 0.11
+
+// The grain is how much of the plane one column covers. As it grows toward the rim, colors fade
+// and details are left out, since they would only be noise.
+const clear_grain = 0.25
+const foggy_grain = 0.9
+const last_doorway_grain = 0.25
+const last_wall_grain = 0.5
+
+// The index has a bit for each pixel that's ink: top left, top right, bottom left, bottom right.
+const quadrants: [Str; 16] = [
+  " ", "▘", "▝", "▀", "▖", "▌", "▞", "▛", "▗", "▚", "▐", "▜", "▄", "▙", "▟", "█",
+]
+
+// Maps places on the screen to the unit disk. A cell is taken to be twice as tall as it's wide, and
+// lengths on the screen are in columns.
+data Lens { middle_x: F64, middle_y: F64, radius: F64, scale: F64 }
+
+// The last column of the true disk would hold endlessly many rooms, so it's left off the screen.
+const cropped_columns = 1.0
+
+fn Lens.new(columns: Size, rows: Size) -> Lens {
+  radius = min(F64(columns) / 2.0, F64(rows))
+  Lens {
+    middle_x: F64(columns) / 2.0,
+    middle_y: F64(rows),
+    radius,
+    scale: radius + cropped_columns,
+  }
+}
+
+// Returns the point that a pixel shows, or none if it's off the disk.
+fn Lens.point(self, column: Size, row: Size, quadrant: Size) -> Point? {
+  x = F64(column) + 0.25 + 0.5 * F64(quadrant % 2) - @middle_x
+  y = @middle_y - (2.0 * F64(row) + 0.5 + F64(quadrant / 2))
+  if x * x + y * y > @radius * @radius { return none }
+  Point.from_disk(x / @scale, y / @scale)
+}
+
+fn Lens.grain(self, point: Point) -> F64 { (point.t + 1.0) / @scale }
+
+type Layer = ink | floor | doorway
+data Pixel { layer: Layer, color: Rgb }
+
+// The player is an arrowhead that always points up from the middle of the screen.
+fn is_on_player(point: Point) -> Bool {
+  point.y < 0.27 - 2.0 * point.x.abs() and point.y > -0.1 - 0.5 * point.x.abs()
+}
+
+fn Scene.floor_color(self, room: Room) -> Rgb {
+  if room.is_home() { return home_color }
+  floor_colors[room.shade()][@maze.luck(room) >> 63]
+}
+
+// Returns what's at `local` in the room `seen`, before any fog.
+fn Scene.room_pixel(self, seen: Seen, local: Point, grain: F64) -> Pixel {
+  floor = @floor_color(seen.pose.room)
+  side = local.nearest_side()
+  gap = local.gap_to_side(side)
+
+  // A line that's thinner than a pixel would break up, and a wall would then look like a door.
+  half_pixel = 0.55 * grain
+  if grain > last_wall_grain {
+    Pixel { layer: :floor, color: floor }
+  } else if local.gap_to_corner() < max(pillar_radius, half_pixel) {
+    Pixel { layer: :ink, color: pillar_color }
+  } else if not seen.is_open[side] and gap < max(wall_radius, half_pixel) {
+    Pixel { layer: :ink, color: wall_color }
+  } else if gap < half_pixel and grain < last_doorway_grain {
+    Pixel { layer: :doorway, color: floor }
+  } else {
+    Pixel { layer: :floor, color: floor }
+  }
+}
+
+fn Scene.pixel(self, edit sight: Sight, point: Point, grain: F64) -> Pixel {
+  if is_on_player(point) { return Pixel { layer: :ink, color: player_color } }
+  (index, local) = sight.locate(point)
+  pixel = @room_pixel(sight.rooms[index], local, grain)
+  fog = ((grain - clear_grain) / (foggy_grain - clear_grain)).clamp(0.0, 1.0)
+  Pixel { ..pixel, color: pixel.color.mixed(fog_color, 0.85 * fog) }
+}
+
+// An average of colors.
+type Blend { color: Rgb = fog_color, count: Size = 0 }
+
+fn Blend.add(edit self, color: Rgb) {
+  @count += 1
+  @color = @color.mixed(color, 1.0 / F64(@count))
+}
+
+// Returns the character and style that show a cell's pixels, where none is off the disk.
+fn cell_of(pixels: [Pixel?; 4]) -> (Str, Style) {
+  is_on_rim = pixels.any(pixel => pixel is none)
+  var ink = Blend {}, paper = Blend {}, shape = 0
+  for quadrant, maybe in pixels {
+    pixel = maybe else continue
+    if is_on_rim or pixel.layer is :ink {
+      ink.add(pixel.color)
+      shape += 1 << quadrant
+    } else {
+      paper.add(pixel.color)
+    }
+  }
+
+  if is_on_rim {
+    return (quadrants[shape], Style { color: ink.color.color() })
+  }
+
+  background = paper.color.color()
+
+  // Only the left half is asked, so that a dotted line is one cell wide.
+  if shape == 0 and (pixels[0]?.layer == :doorway or pixels[2]?.layer == :doorway) {
+    return ("·", Style { color: paper.color.mixed(wall_color, 0.55).color(), background })
+  }
+
+  (quadrants[shape], Style { color: ink.color.color(), background })
+}
+
+// Draws the largest disk that fits in the middle of the frame.
+pub fn draw(edit frame: Frame, scene: Scene) {
+  lens = Lens.new(frame.columns, frame.rows)
+  var sight = Sight.new(scene.maze, scene.pose)
+  for row in 0..frame.rows {
+    for column in 0..frame.columns {
+      var pixels: [Pixel?; 4] = [none, none, none, none]
+      for quadrant in 0..4 {
+        point = lens.point(column, row, quadrant) else continue
+        pixels[quadrant] = scene.pixel(edit sight, point, lens.grain(point))
+      }
+
+      if pixels.all(pixel => pixel is none) { continue }
+      (glyph, style) = cell_of(pixels)
+      frame.put(column, row, glyph, style)
+    }
+  }
+}

@@ -1,0 +1,51 @@
+import ./walker { Move, Walker }
+
+fn picture(scene: Scene, columns: Int, rows: Int) -> List<List<Char>> {
+  var frame = Frame.new((columns, rows))
+  draw(edit frame, scene)
+  frame.text().lines().map(line => line.pad_end(columns).char_list())
+}
+
+// Returns whether there's ink across the line from the middle of a picture through one side of the
+// middle room. That side is about a quarter of the way to the rim.
+fn shows_wall(cells: List<List<Char>>, side: Int) -> Bool {
+  rows = cells.size
+  columns = cells[0].size
+  radius = min(columns / 2, rows)
+  (right, down) = [(0, -1), (1, 0), (0, 1), (-1, 0)][side]
+  for distance in radius * 22 / 100..=radius * 36 / 100 {
+    cell = cells[(rows + down * distance) / 2][columns / 2 + right * distance]
+    if cell is not ' ' | '·' { return true }
+  }
+
+  false
+}
+
+test "the middle room's walls are drawn where they are, and its doors are left clear" {
+  (columns, rows) = each((50, 24), (49, 25), (80, 21), (60, 40), (130, 50))
+  var walker = Walker.new(Maze { seed: 3 }, 0), walls = 0
+  for at in 0..60 {
+    _ = walker.make(if at % 3 == 2 { Move.turn_right } else { Move.forward })
+    cells = picture(Scene { maze: walker.maze, pose: walker.pose }, columns, rows)
+    for side in 0..4 {
+      is_open = walker.maze.is_open(walker.pose.turned(side))
+      expect shows_wall(cells, side) == not is_open
+      if not is_open { walls += 1 }
+    }
+  }
+
+  expect walls > 20
+}
+
+test "the disk reaches the top and bottom of a wide frame, and leaves its corners alone" {
+  cells =
+    picture(Scene { maze: Maze { seed: 1 }, pose: Pose { room: Room.home(), facing: 0 } }, 80, 24)
+  expect cells[0].any(cell => cell != ' ') and cells[23].any(cell => cell != ' ')
+  expect cells.all(row => row[..16].all(cell => cell == ' ') and row[64..].all(cell => cell == ' '))
+}
+
+test "a frame can be too small to show anything" {
+  scene = Scene { maze: Maze { seed: 1 }, pose: Pose { room: Room.home(), facing: 0 } }
+  rows = each(0..4)
+  expect picture(scene, each(0..6), rows).size <= rows
+}
