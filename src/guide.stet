@@ -1,0 +1,40 @@
+// Plans the walk on which the player is led away from home.
+import random { Rng }
+import ./tiling { Room }
+import ./walker { Move, Walker }
+
+// A walk may spend this many steps on each ring that it has reached. Otherwise it could follow a
+// corridor around home, and end a long walk with home in plain sight.
+const steps_per_ring = 3
+
+// One way to leave a room: the turns to make, and then a step.
+const exits: List<List<Move>> = [[:forward], [:turn_left, :forward], [:turn_right, :forward]]
+
+data Attempt { walker: Walker, moves: List<Move>, steps_home: Size }
+
+// Returns moves that take `start`, who is at home, to a room whose shortest route home has exactly
+// `distance` steps. The walk never enters a room twice or gets nearer to home, but it may go the
+// long way round a pillar.
+pub fn plan_walk(start: Walker, distance: Size, edit rng: Rng) -> List<Move> {
+  require start.pose.room.is_home()
+
+  var attempts: List<Attempt> = [Attempt { walker: start, moves: [], steps_home: 0 }]
+  var visited = Set<Room>()
+  loop {
+    attempt = attempts.pop() else panic("some corridor leads straight out from home")
+    if attempt.steps_home == distance { return attempt.moves }
+    if visited.has(attempt.walker.pose.room) { continue }
+    visited.add(attempt.walker.pose.room)
+
+    for exit in rng.sample(exits, exits.size) {
+      var walker = copy attempt.walker
+      if not exit.all(move => walker.make(move)) { continue }
+      room = walker.pose.room
+      steps_home = walker.maze.steps_home(room)
+      if attempt.steps_home <= steps_home <= steps_per_ring * room.ring()
+          and not visited.has(room) {
+        attempts.push(Attempt { walker, moves: attempt.moves + exit, steps_home })
+      }
+    }
+  }
+}
