@@ -1,0 +1,55 @@
+fn Game.start_search(edit self) {
+  @start_round()
+  while @round.phase is :led_out { _ = @round.follow_guide() }
+}
+
+fn Round.steps_home(self) -> Size { @walker.maze.steps_home(@walker.pose.room) }
+
+fn Round.face_home(edit self) {
+  while @walker.pose.facing != @walker.maze.hint(@walker.pose.room) { expect @make(:turn_right) }
+}
+
+fn Round.walk_home(edit self) {
+  while @phase is :searching {
+    @face_home()
+    expect @make(:forward)
+  }
+}
+
+test "each round starts farther out, and shortest routes earn all the points" (seed: u64) {
+  var game = Game.new(seed)
+  for (distance, score) in [(4, 100), (6, 250), (8, 450), (10, 700)] {
+    game.start_search()
+    expect game.round.steps_home() == distance and not game.can_start_round()
+    game.round.walk_home()
+    expect game.round.phase is :found and game.round.steps == distance and game.score() == score
+  }
+}
+
+test "a route twice as long earns half, and turns and bumps are free" (seed: u64) {
+  var game = Game.new(seed)
+  game.start_search()
+  for _ in 0..4 {
+    if not game.round.walker.maze.is_open(game.round.walker.pose) {
+      expect not game.round.make(:forward)
+    }
+
+    expect game.round.make(:turn_left)
+  }
+
+  game.round.face_home()
+  for _ in 0..2 {
+    expect game.round.make(:forward) and game.round.make(:backward)
+  }
+
+  game.round.walk_home()
+  expect game.round.steps == 8 and game.score() == 50
+}
+
+test "practice scores nothing, and the first round starts from home" (moves: List<Move>) {
+  var game = Game.new(1)
+  for move in moves { _ = game.round.make(move) }
+  expect game.round.phase is :practice and game.score() == 0
+  game.start_round()
+  expect game.round.number == 1 and game.round.walker.pose.room.is_home() and game.round.steps == 0
+}
