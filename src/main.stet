@@ -6,9 +6,8 @@ import io
 import screen_io { ScreenIo }
 import terminal
 import extra/term_ui as ui
-import ./maze { Maze }
+import ./app { App }
 import ./view
-import ./walker { Walker }
 
 // Find your way home through a maze where five square rooms meet at every corner.
 data Options {
@@ -20,10 +19,12 @@ Options is cli.Cli { seed as "--seed N" }
 // How long the program has to finish after a signal such as SIGTERM.
 const time_to_stop = 5s
 
+const screen_options = ui.Options { uses_mouse: false }
+
 // Takes over the terminal, runs the view until it ends, and then puts the terminal back.
-fn run_on_screen(edit walker: Walker) -> ui.Ending {
+fn run_on_screen(edit app: App) -> ui.Ending {
   (ending, received) = terminal.full_screen(time_to_stop, screen => with ScreenIo = screen.io() {
-    ui.run(edit walker, (edit draft, edit provider) => with ui.View = edit provider {
+    ui.run(edit app, screen_options, (edit draft, edit provider) => with ui.View = edit provider {
       view.show(edit draft)
     })
   })
@@ -36,8 +37,8 @@ fn run_on_screen(edit walker: Walker) -> ui.Ending {
 fn main() -> u8 {
   options = cli.read<Options>("curved-maze") catch e { return cli.report(e) }
   seed = options.seed else Random.bytes(8).load_le64(0)
-  var walker = Walker.new(Maze { seed }, 0)
-  ending = run_on_screen(edit walker) catch e {
+  var app = App.new(seed)
+  ending = run_on_screen(edit app) catch e {
     return io.report(1, "curved-maze: can't use the terminal: {e}")
   }
 

@@ -1,15 +1,133 @@
 // What the screen shows, and what each key does.
 import extra/term_ui as ui
+import extra/tui { Key, Run, Style }
+import ./app { Action, App }
 import ./disk { Scene }
-import ./walker { Walker }
+import ./game { Phase, start_distance }
+import ./walker { Move }
+
+const guide_pace = 800ms
+const panel_width = 30
+
+const bindings: List<(Key, Action)> = [
+  (:up, :move(:forward)),
+  (:char('w'), :move(:forward)),
+  (:down, :move(:backward)),
+  (:char('s'), :move(:backward)),
+  (:left, :move(:turn_left)),
+  (:char('a'), :move(:turn_left)),
+  (:right, :move(:turn_right)),
+  (:char('d'), :move(:turn_right)),
+  (:enter, :carry_on),
+]
+
+const key_help: List<(Text, Text)> = [
+  ("↑ w", "step forward"),
+  ("↓ s", "step back"),
+  ("← → a d", "turn"),
+  ("q", "quit"),
+]
+
+const brief_key_help: List<(Text, Text)> = [("↑↓", "step"), ("←→", "turn"), ("q", "quit")]
+
+const heading = Style { color: :yellow, bold: true }
+const key_style = Style { color: :cyan, bold: true }
 
 // This runs again after every key or timer, so the state changes only inside a handler.
-pub fn show(edit walker: Walker) {
-  ui.canvas((edit frame) => disk.draw(edit frame, Scene { maze: walker.maze, pose: walker.pose }))
-  if ui.is_pressed(:up, help: "step") { _ = walker.make(:forward) }
-  if ui.is_pressed(:down, help: "back") { _ = walker.make(:backward) }
-  if ui.is_pressed(:left, help: "turn left") { _ = walker.make(:turn_left) }
-  if ui.is_pressed(:right, help: "turn right") { _ = walker.make(:turn_right) }
-  if ui.is_pressed(:char('q'), help: "quit") { ui.quit() }
-  ui.key_help()
+pub fn show(edit app: App) {
+  ui.with_size((columns, rows) => {
+    if columns >= 2 * rows + panel_width + 1 { wide_layout(app, rows) } else { narrow_layout(app) }
+  })
+
+  for (key, action) in bindings {
+    if ui.is_pressed(key) { app.act(action) }
+  }
+
+  if ui.is_pressed(:char('q')) { ui.quit() }
+  if app.game.round.phase is :led_out and ui.every("guide", guide_pace) { app.follow_guide() }
+}
+
+// The disk has the screen's whole height, and the words are beside it.
+fn wide_layout(app: App, rows: Size) {
+  ui.row(height: :fill, () => {
+    ui.spacer()
+    maze_disk(app, :fixed(2 * rows))
+    ui.spacer()
+    ui.column(width: :fixed(panel_width), gap: 1, () => {
+      ui.column(() => {
+        ui.label("CURVED SPACE MAZE", style: heading)
+        for line in status(app) { ui.label(line) }
+      })
+
+      ui.column(height: :fill, () => ui.text(message(app).join("\n\n")))
+      ui.column(
+        () => for (keys, job) in key_help { ui.styled_text(key_runs(keys.pad_end(9), job)) }
+      )
+    })
+
+    ui.spacer()
+  })
+}
+
+// The words have a fixed height, so that the disk doesn't move when they change.
+fn narrow_layout(app: App) {
+  ui.label(status(app).join("  "), style: heading, align: :center)
+  maze_disk(app, :fill)
+  ui.column(height: :fixed(3), () => ui.text(message(app).join(" "), align: :center))
+  ui.styled_text(
+    brief_key_help.flat_map(((keys, job)) => key_runs(keys, " {job} ")),
+    align: :center,
+  )
+}
+
+fn key_runs(keys: Str, job: Str) -> List<Run> {
+  [Run { text: keys, style: key_style }, Run { text: job }]
+}
+
+fn maze_disk(app: App, width: ui.Length) {
+  walker = app.game.round.walker
+  ui.canvas(width: width, (edit frame) => {
+    disk.draw(edit frame, Scene { maze: walker.maze, pose: walker.pose })
+  })
+}
+
+fn status(app: App) -> List<Text> {
+  round = app.game.round
+  if round.phase is :practice { return ["Practice"] }
+  [
+    "Round {round.number}  Score {app.game.score()}",
+    "Steps {round.steps}  Par {start_distance(round.number)}",
+  ]
+}
+
+table move_text(move: Move) -> Str {
+  :forward    => "steps forward"
+  :backward   => "steps back"
+  :turn_left  => "turns left"
+  :turn_right => "turns right"
+}
+
+// Returns what has just happened, if anything, and then what to do.
+fn message(app: App) -> List<Text> {
+  texts: List<Text> = [event_text(app), task_text(app.game.round.phase)]
+  texts.filter(text => not text.is_empty())
+}
+
+fn event_text(app: App) -> Text {
+  round = app.game.round
+  match (round.phase, app.news) {
+    (_, some(:bumped)) => "A wall is in the way."
+    (:practice, _) => "Five rooms meet at each pillar. Try circling one! The gold room is home."
+    (:found, _) => "Home in {round.steps} steps! You earn {round.points()} points."
+    (:searching, some(:guide_moved(_))) => "The guide has left you."
+    (_, some(:guide_moved(move))) => "The guide {move_text(move)}."
+    (_, none) => ""
+  }
+}
+
+table task_text(phase: Phase) -> Str {
+  :practice  => "Press Enter to be led away."
+  :led_out   => "Remember the way."
+  :searching => "Find your way home."
+  :found     => "Press Enter to go farther out."
 }

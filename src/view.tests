@@ -1,0 +1,101 @@
+// A Session runs the view with no terminal.
+
+const up = "\x1b[A"
+const down = "\x1b[B"
+const right = "\x1b[C"
+const left = "\x1b[D"
+
+type Player { app: App, session: ui.Session }
+
+fn Player.new(size: (Int, Int) = (80, 24), seed: u64 = 1) -> Player {
+  Player { app: App.new(seed), session: ui.Session.new(size) }
+}
+
+fn Player.screen(edit self) -> Text {
+  edit app = @app
+  @session.render((edit provider) => with ui.View = edit provider { show(edit app) }).text()
+}
+
+fn Player.press(edit self, keys: Str) -> Text {
+  @session.send_keys(keys)
+  @screen()
+}
+
+fn Player.wait(edit self, time: Duration) -> Text {
+  @session.advance(time)
+  @screen()
+}
+
+fn Player.start_search(edit self) {
+  _ = @press("\r")
+  while @app.game.round.phase is :led_out { _ = @wait(guide_pace) }
+}
+
+fn Player.walk_home(edit self) {
+  while @app.game.round.phase is :searching {
+    walker = @app.game.round.walker
+    is_facing_home = walker.pose.facing == walker.maze.hint(walker.pose.room)
+    _ = @press(if is_facing_home { up } else { right })
+  }
+}
+
+test "the first screen says how to play, on a wide terminal or a narrow one" {
+  var player = Player.new(each((80, 24), (60, 30), (50, 24), (100, 50), (200, 50)))
+  screen = player.screen()
+  for words in ["Practice", "Five rooms", "Enter", "away.", "step", "turn", "quit"] {
+    expect screen.contains(words)
+  }
+}
+
+test "the arrows and the letters both circle a pillar in five turns" {
+  var player = Player.new()
+  corner = each("{up}{right}", "{up}{left}", "{down}{left}", "wd", "wa", "sd")
+  for turns in 1..=5 {
+    _ = player.press(corner)
+    expect player.app.game.round.walker.pose.room.is_home() == (turns == 5)
+  }
+}
+
+test "the guide moves by itself, and keys don't disturb it" {
+  var player = Player.new(), idle = Player.new()
+  expect player.press("\r").contains("Remember the way.")
+  expect player.wait(guide_pace).contains("The guide ")
+  while player.app.game.round.phase is :led_out {
+    _ = player.press("wwa\r")
+    _ = player.wait(guide_pace)
+  }
+
+  idle.start_search()
+  expect player.app.game.round == idle.app.game.round
+    and player.screen().contains("The guide has left you.")
+}
+
+test "getting home is scored, and Enter starts the next round" {
+  var player = Player.new()
+  player.start_search()
+  player.walk_home()
+  expect player.screen().contains("Home in 4 steps!")
+  screen = player.press("\r")
+  expect screen.contains("Round 2  Score 100") and screen.contains("Steps 0  Par 6")
+}
+
+test "walking into a wall says so" {
+  var player = Player.new()
+  player.start_search()
+  while player.app.game.round.walker.maze.is_open(player.app.game.round.walker.pose) {
+    _ = player.press(up)
+  }
+
+  before = player.app.game.round
+  expect player.press(up).contains("A wall is in the way.") and player.app.game.round == before
+}
+
+test "any keys can be pressed at any time, on a screen of any size" (choices: List<u8>) {
+  var player = Player.new(each((0, 0), (1, 1), (12, 5), (45, 6)))
+  for choice in choices.first_items(60) {
+    player.session.send_event(:key(bindings[choice % bindings.size].0, :plain))
+    _ = player.wait(guide_pace)
+  }
+
+  expect not player.session.has_quit()
+}
