@@ -2,7 +2,7 @@
 import ./game { Game }
 import ./walker { Move }
 
-pub type Action = move(Move) | carry_on
+pub type Action = move(Move) | chalk | carry_on
 
 // What has just happened, where the screen has something to say about it.
 pub type News = guide_moved(Move) | bumped
@@ -16,6 +16,10 @@ pub fn App.act(edit self, action: Action) {
   match action {
     :move(move) => if @game.round.is_players_turn() {
       @news = if @game.round.make(move) { none } else { :bumped }
+    }
+    :chalk => if @game.round.is_players_turn() {
+      @game.round.toggle_chalk()
+      @news = none
     }
     :carry_on => if @game.can_start_round() {
       @game.start_round()

@@ -3,12 +3,13 @@
 // Each cell is four pixels, drawn with a quadrant block. Walls and pillars are always the block's
 // ink and floors are its background, so the maze can still be read on a terminal with no colors.
 import extra/tui { Color, Frame, Style }
+import ./chalk { Chalk, Mark }
 import ./maze { Maze }
 import ./sight { Point, Seen, Sight }
 import ./tiling { Pose, Room }
 
 // What there is to draw.
-pub data Scene { maze: Maze, pose: Pose }
+pub data Scene { maze: Maze, pose: Pose, chalk: Chalk = Chalk.new() }
 
 data Rgb { red: F64, green: F64, blue: F64 }
 
@@ -32,7 +33,8 @@ fn Rgb.color(self) -> Color { :rgb(channel(@red), channel(@green), channel(@blue
 const fog_color = rgb(18, 18, 30)
 const wall_color = rgb(225, 222, 235)
 const pillar_color = rgb(255, 255, 255)
-const player_color = rgb(255, 95, 95)
+const player_color = rgb(255, 40, 70)
+const chalk_color = rgb(135, 255, 255)
 const home_color = rgb(255, 175, 0)
 
 // A room keeps its color, which gives the player something to remember it by. These are all among
@@ -48,6 +50,7 @@ const floor_colors = [
 // These are lengths in the plane, where a room is about 1.06 wide.
 const wall_radius = 0.045
 const pillar_radius = 0.11
+const chalk_radius = 0.36
 
 // The grain is how much of the plane one column covers. As it grows toward the rim, colors fade
 // and details are left out, since they would only be noise.
@@ -89,43 +92,62 @@ fn Lens.point(self, column: Size, row: Size, quadrant: Size) -> Point? {
 fn Lens.grain(self, point: Point) -> F64 { (point.t + 1.0) / @scale }
 
 type Layer = ink | floor | doorway
-data Pixel { layer: Layer, color: Rgb }
+
+// A character that's written in the middle of a room.
+type Label = home | chalk(Mark)
+
+// `off_center` grows with the distance from the middle of the pixel's room.
+data Pixel { layer: Layer, color: Rgb, label: Label? = none, off_center: F64 = 0.0 }
 
 // The player is an arrowhead that always points up from the middle of the screen.
 fn is_on_player(point: Point) -> Bool {
   point.y < 0.27 - 2.0 * point.x.abs() and point.y > -0.1 - 0.5 * point.x.abs()
 }
 
-fn Scene.floor_color(self, room: Room) -> Rgb {
-  if room.is_home() { return home_color }
-  floor_colors[room.shade()][@maze.luck(room) >> 63]
+data Floor { color: Rgb, label: Label? }
+
+fn Scene.floor(self, room: Room) -> Floor {
+  color = if room.is_home() {
+    home_color
+  } else {
+    floor_colors[room.shade()][@maze.luck(room) >> 63]
+  }
+
+  if @chalk.mark_in(room) is some(mark) { return Floor { color, label: :chalk(mark) } }
+  Floor { color, label: if room.is_home() { :home } else { none } }
 }
 
 // Returns what's at `local` in the room `seen`, before any fog.
-fn Scene.room_pixel(self, seen: Seen, local: Point, grain: F64) -> Pixel {
-  floor = @floor_color(seen.pose.room)
+fn room_pixel(seen: Seen, floor: Floor, local: Point, grain: F64) -> Pixel {
   side = local.nearest_side()
   gap = local.gap_to_side(side)
+  is_chalked = floor.label is some(:chalk(_)) and local.t < chalk_radius.cosh()
+  color = if is_chalked { chalk_color } else { floor.color }
+  ground = Pixel { layer: :floor, color, label: floor.label, off_center: local.t }
 
   // A line that's thinner than a pixel would break up, and a wall would then look like a door.
   half_pixel = 0.55 * grain
   if grain > last_wall_grain {
-    Pixel { layer: :floor, color: floor }
+    ground
   } else if local.gap_to_corner() < max(pillar_radius, half_pixel) {
     Pixel { layer: :ink, color: pillar_color }
   } else if not seen.is_open[side] and gap < max(wall_radius, half_pixel) {
     Pixel { layer: :ink, color: wall_color }
   } else if gap < half_pixel and grain < last_doorway_grain {
-    Pixel { layer: :doorway, color: floor }
+    Pixel { ..ground, layer: :doorway }
   } else {
-    Pixel { layer: :floor, color: floor }
+    ground
   }
 }
 
-fn Scene.pixel(self, edit sight: Sight, point: Point, grain: F64) -> Pixel {
+// `floors` has an entry for each of the sight's rooms, so that each is looked up only once.
+type Painter { scene: read Scene, sight: Sight, floors: List<Floor> = [] }
+
+fn Painter.pixel(edit self, point: Point, grain: F64) -> Pixel {
   if is_on_player(point) { return Pixel { layer: :ink, color: player_color } }
-  (index, local) = sight.locate(point)
-  pixel = @room_pixel(sight.rooms[index], local, grain)
+  (index, local) = @sight.locate(point)
+  for seen in @sight.rooms[@floors.size..] { @floors.push(@scene.floor(seen.pose.room)) }
+  pixel = room_pixel(@sight.rooms[index], @floors[index], local, grain)
   fog = ((grain - clear_grain) / (foggy_grain - clear_grain)).clamp(0.0, 1.0)
   Pixel { ..pixel, color: pixel.color.mixed(fog_color, 0.85 * fog) }
 }
@@ -166,21 +188,43 @@ fn cell_of(pixels: [Pixel?; 4]) -> (Str, Style) {
   (quadrants[shape], Style { color: ink.color.color(), background })
 }
 
+// A cell where a label could go. Each goes in the one that's nearest the middle of its room.
+data LabelCell { column: Size, row: Size, off_center: F64, background: Rgb }
+
+// Notes the cell if it's the best yet for a label. A label never covers any ink.
+fn offer_cell(edit cells: Map<Label, LabelCell>, column: Size, row: Size, pixels: [Pixel?; 4]) {
+  if pixels.any(pixel => pixel is none or pixel?.layer == :ink) { return }
+  for maybe in pixels {
+    pixel = maybe else continue
+    label = pixel.label else continue
+    if cells.get(label) is some(best) and best.off_center <= pixel.off_center { continue }
+    cells[label] = LabelCell { column, row, off_center: pixel.off_center, background: pixel.color }
+  }
+}
+
 // Draws the largest disk that fits in the middle of the frame.
 pub fn draw(edit frame: Frame, scene: Scene) {
   lens = Lens.new(frame.columns, frame.rows)
-  var sight = Sight.new(scene.maze, scene.pose)
+  var painter = Painter { scene, sight: Sight.new(scene.maze, scene.pose) }
+  var label_cells = Map<Label, LabelCell>()
   for row in 0..frame.rows {
     for column in 0..frame.columns {
       var pixels: [Pixel?; 4] = [none, none, none, none]
       for quadrant in 0..4 {
         point = lens.point(column, row, quadrant) else continue
-        pixels[quadrant] = scene.pixel(edit sight, point, lens.grain(point))
+        pixels[quadrant] = painter.pixel(point, lens.grain(point))
       }
 
       if pixels.all(pixel => pixel is none) { continue }
       (glyph, style) = cell_of(pixels)
       frame.put(column, row, glyph, style)
+      offer_cell(edit label_cells, column, row, pixels)
     }
+  }
+
+  for label, cell in label_cells {
+    glyph = if label is :chalk(mark) { mark.letter() } else { '⌂' }
+    style = Style { color: fog_color.color(), background: cell.background.color() }
+    frame.put(cell.column, cell.row, "{glyph}", style)
   }
 }

@@ -44,6 +44,28 @@ test "the disk reaches the top and bottom of a wide frame, and leaves its corner
   expect cells.all(row => row[..16].all(cell => cell == ' ') and row[64..].all(cell => cell == ' '))
 }
 
+// Returns the column and row of each cell that holds `glyph`.
+fn places_of(cells: List<List<Char>>, glyph: Char) -> List<(Int, Int)> {
+  var places = List<(Int, Int)>()
+  for row, line in cells {
+    for column, cell in line {
+      if cell == glyph { places.push((column, row)) }
+    }
+  }
+
+  places
+}
+
+test "home and chalk are each labeled once, in the middle of their rooms" {
+  pose = Pose { room: Room.home(), facing: 0 }.stepped()
+  var chalk = Chalk.new()
+  chalk.toggle(pose.turned(1).stepped().room)
+  chalk.toggle(pose.stepped().room)
+  cells = picture(Scene { maze: Maze { seed: 1 }, pose, chalk }, 49, 25)
+  expect places_of(cells, '⌂') == [(24, 18)]
+  expect places_of(cells, 'A') == [(36, 12)] and places_of(cells, 'B') == [(24, 6)]
+}
+
 test "a frame can be too small to show anything" {
   scene = Scene { maze: Maze { seed: 1 }, pose: Pose { room: Room.home(), facing: 0 } }
   rows = each(0..4)

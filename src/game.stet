@@ -1,5 +1,6 @@
 // The rounds of a game, and their rules. This module knows nothing about the screen.
 import random { Rng }
+import ./chalk { Chalk }
 import ./guide
 import ./maze { Maze }
 import ./walker { Move, Walker }
@@ -28,6 +29,7 @@ pub type Round {
   pub readonly number: Size,
   pub readonly phase: Phase,
   pub readonly walker: Walker,
+  pub readonly chalk: Chalk = Chalk.new(),
   // How many steps the player has taken since the guide left.
   pub readonly steps: Size = 0,
   // The moves that the guide has yet to make, with the next one last.
@@ -59,7 +61,7 @@ pub fn Round.follow_guide(edit self) -> Move {
 // Makes a move of the player's. Returns false if a wall is in the way.
 pub fn Round.make(edit self, move: Move) -> Bool {
   require @is_players_turn()
-  claim @walker.maze == old @walker.maze
+  claim @walker.maze == old @walker.maze and identical(@chalk, old @chalk)
   claim (@phase is :found) == (old @phase is :searching and result and @walker.pose.room.is_home())
 
   if not @walker.make(move) { return false }
@@ -70,6 +72,8 @@ pub fn Round.make(edit self, move: Move) -> Bool {
 
   true
 }
+
+pub fn Round.toggle_chalk(edit self) { @chalk.toggle(@walker.pose.room) }
 
 pub type Game { pub round: Round, earlier_points: Size = 0, rng: Rng }
 

@@ -18,6 +18,8 @@ const bindings: List<(Key, Action)> = [
   (:char('a'), :move(:turn_left)),
   (:right, :move(:turn_right)),
   (:char('d'), :move(:turn_right)),
+  (:char('c'), :chalk),
+  (:char(' '), :chalk),
   (:enter, :carry_on),
 ]
 
@@ -25,10 +27,16 @@ const key_help: List<(Text, Text)> = [
   ("↑ w", "step forward"),
   ("↓ s", "step back"),
   ("← → a d", "turn"),
+  ("c Space", "chalk, or rub out"),
   ("q", "quit"),
 ]
 
-const brief_key_help: List<(Text, Text)> = [("↑↓", "step"), ("←→", "turn"), ("q", "quit")]
+const brief_key_help: List<(Text, Text)> = [
+  ("↑↓", "step"),
+  ("←→", "turn"),
+  ("c", "chalk"),
+  ("q", "quit"),
+]
 
 const heading = Style { color: :yellow, bold: true }
 const key_style = Style { color: :cyan, bold: true }
@@ -85,9 +93,13 @@ fn key_runs(keys: Str, job: Str) -> List<Run> {
 }
 
 fn maze_disk(app: App, width: ui.Length) {
-  walker = app.game.round.walker
+  round = app.game.round
   ui.canvas(width: width, (edit frame) => {
-    disk.draw(edit frame, Scene { maze: walker.maze, pose: walker.pose })
+    disk.draw(edit frame, Scene {
+      maze: round.walker.maze,
+      pose: round.walker.pose,
+      chalk: round.chalk,
+    })
   })
 }
 
@@ -117,6 +129,8 @@ fn event_text(app: App) -> Text {
   round = app.game.round
   match (round.phase, app.news) {
     (_, some(:bumped)) => "A wall is in the way."
+    (:practice | :searching, _) if round.chalk.mark_in(round.walker.pose.room) is some(mark) =>
+      "Your chalk mark {mark.letter()} is here."
     (:practice, _) => "Five rooms meet at each pillar. Try circling one! The gold room is home."
     (:found, _) => "Home in {round.steps} steps! You earn {round.points()} points."
     (:searching, some(:guide_moved(_))) => "The guide has left you."

@@ -90,6 +90,21 @@ test "walking into a wall says so" {
   expect player.press(up).contains("A wall is in the way.") and player.app.game.round == before
 }
 
+test "chalk is found again by the long way round a pillar, and can be rubbed out" {
+  var player = Player.new()
+  expect player.press("wc").contains("Your chalk mark A is here.")
+  for _ in 0..4 { expect not player.press("dw").contains("Your chalk") }
+  expect player.press("dw").contains("Your chalk mark A is here.")
+  expect not player.press(" ").contains("Your chalk")
+  expect player.press("c").contains("Your chalk mark B is here.")
+}
+
+test "a round starts with no chalk" {
+  var player = Player.new()
+  _ = player.press("c\r")
+  expect player.app.game.round.chalk.mark_in(player.app.game.round.walker.pose.room) is none
+}
+
 test "any keys can be pressed at any time, on a screen of any size" (choices: List<u8>) {
   var player = Player.new(each((0, 0), (1, 1), (12, 5), (45, 6)))
   for choice in choices.first_items(60) {
