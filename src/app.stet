@@ -2,10 +2,10 @@
 import ./game { Game }
 import ./walker { Move }
 
-pub type Action = move(Move) | chalk | carry_on
+pub type Action = move(Move) | chalk | hint | carry_on
 
 // What has just happened, where the screen has something to say about it.
-pub type News = guide_moved(Move) | bumped
+pub type News = guide_moved(Move) | bumped | out_of_hints
 
 pub type App { pub readonly game: Game, pub readonly news: News? = none }
 
@@ -20,6 +20,9 @@ pub fn App.act(edit self, action: Action) {
     :chalk => if @game.round.is_players_turn() {
       @game.round.toggle_chalk()
       @news = none
+    }
+    :hint => if @game.round.phase is :searching {
+      @news = if @game.round.spend_hint() { none } else { :out_of_hints }
     }
     :carry_on => if @game.can_start_round() {
       @game.start_round()

@@ -6,10 +6,10 @@ import extra/tui { Color, Frame, Style }
 import ./chalk { Chalk, Mark }
 import ./maze { Maze }
 import ./sight { Point, Seen, Sight }
-import ./tiling { Pose, Room }
+import ./tiling { Pose, Room, Side }
 
-// What there is to draw.
-pub data Scene { maze: Maze, pose: Pose, chalk: Chalk = Chalk.new() }
+// What there is to draw. `hint` is how many quarter turns to the right the hinted door is.
+pub data Scene { maze: Maze, pose: Pose, chalk: Chalk = Chalk.new(), hint: Side? = none }
 
 data Rgb { red: F64, green: F64, blue: F64 }
 
@@ -35,6 +35,7 @@ const wall_color = rgb(225, 222, 235)
 const pillar_color = rgb(255, 255, 255)
 const player_color = rgb(255, 40, 70)
 const chalk_color = rgb(135, 255, 255)
+const hint_color = rgb(95, 255, 0)
 const home_color = rgb(255, 175, 0)
 
 // A room keeps its color, which gives the player something to remember it by. These are all among
@@ -104,6 +105,12 @@ fn is_on_player(point: Point) -> Bool {
   point.y < 0.27 - 2.0 * point.x.abs() and point.y > -0.1 - 0.5 * point.x.abs()
 }
 
+// A hint is an arrow that goes through a door of the middle room.
+fn is_on_hint(point: Point, direction: Side) -> Bool {
+  Point { x, y, .. } = point.after_turning(direction)
+  if y < 0.62 { y > 0.33 and x.abs() < 0.065 } else { y < 1.1 - 1.7 * x.abs() }
+}
+
 data Floor { color: Rgb, label: Label? }
 
 fn Scene.floor(self, room: Room) -> Floor {
@@ -145,6 +152,10 @@ type Painter { scene: read Scene, sight: Sight, floors: List<Floor> = [] }
 
 fn Painter.pixel(edit self, point: Point, grain: F64) -> Pixel {
   if is_on_player(point) { return Pixel { layer: :ink, color: player_color } }
+  if @scene.hint is some(direction) and is_on_hint(point, direction) {
+    return Pixel { layer: :ink, color: hint_color }
+  }
+
   (index, local) = @sight.locate(point)
   for seen in @sight.rooms[@floors.size..] { @floors.push(@scene.floor(seen.pose.room)) }
   pixel = room_pixel(@sight.rooms[index], @floors[index], local, grain)

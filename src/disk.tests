@@ -8,7 +8,7 @@ fn picture(scene: Scene, columns: Int, rows: Int) -> List<List<Char>> {
 
 // Returns whether there's ink across the line from the middle of a picture through one side of the
 // middle room. That side is about a quarter of the way to the rim.
-fn shows_wall(cells: List<List<Char>>, side: Int) -> Bool {
+fn has_ink_on(cells: List<List<Char>>, side: Int) -> Bool {
   rows = cells.size
   columns = cells[0].size
   radius = min(columns / 2, rows)
@@ -29,7 +29,7 @@ test "the middle room's walls are drawn where they are, and its doors are left c
     cells = picture(Scene { maze: walker.maze, pose: walker.pose }, columns, rows)
     for side in 0..4 {
       is_open = walker.maze.is_open(walker.pose.turned(side))
-      expect shows_wall(cells, side) == not is_open
+      expect has_ink_on(cells, side) == not is_open
       if not is_open { walls += 1 }
     }
   }
@@ -64,6 +64,13 @@ test "home and chalk are each labeled once, in the middle of their rooms" {
   cells = picture(Scene { maze: Maze { seed: 1 }, pose, chalk }, 49, 25)
   expect places_of(cells, '⌂') == [(24, 18)]
   expect places_of(cells, 'A') == [(36, 12)] and places_of(cells, 'B') == [(24, 6)]
+}
+
+test "a hint's arrow crosses the side that it points through, and no other" {
+  pose = Pose { room: Room.home(), facing: 0 }
+  direction = each(0..4)
+  cells = picture(Scene { maze: Maze { seed: 1 }, pose, hint: direction }, 48, 24)
+  for side in 0..4 { expect has_ink_on(cells, side) == (side == direction) }
 }
 
 test "a frame can be too small to show anything" {

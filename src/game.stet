@@ -3,6 +3,7 @@ import random { Rng }
 import ./chalk { Chalk }
 import ./guide
 import ./maze { Maze }
+import ./tiling { Side }
 import ./walker { Move, Walker }
 
 pub type Phase =
@@ -14,16 +15,23 @@ pub type Phase =
 // Returns the length of the shortest route home from where a round's search begins.
 pub fn start_distance(round: Size) -> Size { 2 + 2 * round }
 
+fn hint_allowance(round: Size) -> Size { 2 + round }
+
 const points_per_step = 25
 
-// A shortest route earns all of a round's points, and a route twice as long earns half.
-fn points_for(distance: Size, steps: Size) -> Size {
+// A hint is scored as this many extra steps.
+const steps_per_hint = 2
+
+// A shortest route with no hints earns all of a round's points, and one twice as long earns half.
+fn points_for(distance: Size, steps: Size, hints: Size) -> Size {
   require 0 < distance <= steps
   claim result <= points_per_step * distance
-  claim (result == points_per_step * distance) == (steps == distance)
+  claim (result == points_per_step * distance) == (steps == distance and hints == 0)
 
-  points_per_step * distance * distance / steps
+  points_per_step * distance * distance / (steps + steps_per_hint * hints)
 }
+
+pub data Hint { side: Side, steps_home: Size }
 
 pub type Round {
   pub readonly number: Size,
@@ -32,9 +40,18 @@ pub type Round {
   pub readonly chalk: Chalk = Chalk.new(),
   // How many steps the player has taken since the guide left.
   pub readonly steps: Size = 0,
+  // The hint for this room, from when it's spent until the player leaves.
+  pub readonly hint: Hint? = none,
+  hints_spent: Size = 0,
   // The moves that the guide has yet to make, with the next one last.
   lead: List<Move> = [],
 }
+  // A hint that's showing is always the one for the room that the player is in.
+  claim if @hint is some(shown) {
+    @phase is :searching
+      and not @walker.pose.room.is_home()
+      and shown.side == @walker.maze.hint(@walker.pose.room)
+  }
 
 fn Round.new(number: Size, maze: Maze, edit rng: Rng) -> Round {
   walker = Walker.new(maze, rng.below(4))
@@ -45,7 +62,7 @@ fn Round.new(number: Size, maze: Maze, edit rng: Rng) -> Round {
 pub fn Round.is_players_turn(self) -> Bool { @phase is :practice | :searching }
 
 pub fn Round.points(self) -> Size {
-  if @phase is :found { points_for(start_distance(@number), @steps) } else { 0 }
+  if @phase is :found { points_for(start_distance(@number), @steps, @hints_spent) } else { 0 }
 }
 
 // Makes the guide's next move, and returns it.
@@ -66,11 +83,38 @@ pub fn Round.make(edit self, move: Move) -> Bool {
 
   if not @walker.make(move) { return false }
   if @phase is :searching {
-    if move is :forward | :backward { @steps += 1 }
+    if move is :forward | :backward { (@steps, @hint) = (@steps + 1, none) }
     if @walker.pose.room.is_home() { @phase = :found }
   }
 
   true
+}
+
+pub fn Round.hints_left(self) -> Size { hint_allowance(@number) - @hints_spent }
+
+// Returns false if there are none left. Asking again while a hint is showing costs nothing.
+pub fn Round.spend_hint(edit self) -> Bool {
+  require @phase is :searching
+  claim result == (@hint is not none)
+  claim result == (old @hint is not none or (old self).hints_left() > 0)
+
+  if @hint is not none { return true }
+  if @hints_left() == 0 { return false }
+  (maze, room) = (@walker.maze, @walker.pose.room)
+  @hint = Hint { side: maze.hint(room), steps_home: maze.steps_home(room) }
+  @hints_spent += 1
+  true
+}
+
+// Returns how many quarter turns to the right the hinted door is.
+pub fn Round.hint_direction(self) -> Side? {
+  claim (result is none) == (@hint is none)
+  claim if result is some(turns) {
+    @walker.pose.turned(turns).facing == @walker.maze.hint(@walker.pose.room)
+  }
+
+  hint = try @hint
+  @walker.pose.turns_to(hint.side)
 }
 
 pub fn Round.toggle_chalk(edit self) { @chalk.toggle(@walker.pose.room) }

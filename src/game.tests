@@ -46,6 +46,33 @@ test "a route twice as long earns half, and turns and bumps are free" (seed: u64
   expect game.round.steps == 8 and game.score() == 50
 }
 
+test "a hint lasts until the player leaves the room, and is paid for once" (seed: u64) {
+  var game = Game.new(seed)
+  game.start_search()
+  expect game.round.spend_hint() and game.round.hint?.steps_home == 4
+  game.round.face_home()
+  expect game.round.hint_direction() == 0
+  expect game.round.spend_hint() and game.round.hints_left() == 2
+  expect game.round.make(:forward) and game.round.hint is none
+  game.round.walk_home()
+  expect game.score() == 66
+}
+
+test "hints run out, and the next round has one more" {
+  var game = Game.new(1)
+  game.start_search()
+  for left in [2, 1, 0] {
+    expect game.round.spend_hint() and game.round.hints_left() == left
+    game.round.face_home()
+    expect game.round.make(:forward)
+  }
+
+  expect not game.round.spend_hint() and game.round.hint is none
+  game.round.walk_home()
+  game.start_round()
+  expect game.round.hints_left() == 4
+}
+
 test "practice scores nothing, and the first round starts from home" (moves: List<Move>) {
   var game = Game.new(1)
   for move in moves { _ = game.round.make(move) }

@@ -138,6 +138,9 @@ pub fn Pose.turned(take self, quarters_right: Side) -> Pose {
   Pose { room: @room, facing: (@facing + quarters_right) % 4 }
 }
 
+// Returns how many quarter turns to the right it takes to face `side`.
+pub fn Pose.turns_to(self, side: Side) -> Side { (side - @facing).floor_mod(4) }
+
 // Returns the pose just across the side ahead, looking back at it.
 pub fn Pose.opposite(self) -> Pose {
   claim spot_of(result) == across(spot_of(self))

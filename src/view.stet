@@ -4,6 +4,7 @@ import extra/tui { Key, Run, Style }
 import ./app { Action, App }
 import ./disk { Scene }
 import ./game { Phase, start_distance }
+import ./tiling { Side }
 import ./walker { Move }
 
 const guide_pace = 800ms
@@ -20,6 +21,7 @@ const bindings: List<(Key, Action)> = [
   (:char('d'), :move(:turn_right)),
   (:char('c'), :chalk),
   (:char(' '), :chalk),
+  (:char('h'), :hint),
   (:enter, :carry_on),
 ]
 
@@ -28,6 +30,7 @@ const key_help: List<(Text, Text)> = [
   ("↓ s", "step back"),
   ("← → a d", "turn"),
   ("c Space", "chalk, or rub out"),
+  ("h", "spend a hint"),
   ("q", "quit"),
 ]
 
@@ -35,6 +38,7 @@ const brief_key_help: List<(Text, Text)> = [
   ("↑↓", "step"),
   ("←→", "turn"),
   ("c", "chalk"),
+  ("h", "hint"),
   ("q", "quit"),
 ]
 
@@ -99,6 +103,7 @@ fn maze_disk(app: App, width: ui.Length) {
       maze: round.walker.maze,
       pose: round.walker.pose,
       chalk: round.chalk,
+      hint: round.hint_direction(),
     })
   })
 }
@@ -109,6 +114,7 @@ fn status(app: App) -> List<Text> {
   [
     "Round {round.number}  Score {app.game.score()}",
     "Steps {round.steps}  Par {start_distance(round.number)}",
+    "Hints {round.hints_left()}",
   ]
 }
 
@@ -119,23 +125,40 @@ table move_text(move: Move) -> Str {
   :turn_right => "turns right"
 }
 
-// Returns what has just happened, if anything, and then what to do.
-fn message(app: App) -> List<Text> {
-  texts: List<Text> = [event_text(app), task_text(app.game.round.phase)]
-  texts.filter(text => not text.is_empty())
+table direction_text(quarters_right: Side) -> Str {
+  0 => "ahead"
+  1 => "on your right"
+  2 => "behind you"
+  _ => "on your left"
 }
 
-fn event_text(app: App) -> Text {
+// Returns what has just happened, if anything, and then what to do.
+fn message(app: App) -> List<Text> {
+  round = app.game.round
+  var sentences = List<Text>()
+  if event_text(app) is some(event) { sentences.push(event) }
+  if round.hint is some(hint) and round.hint_direction() is some(direction) {
+    sentences.push("Take the door {direction_text(direction)}.")
+    sentences.push("Home is {hint.steps_home.with_noun("step", "steps")} away.")
+  } else {
+    sentences.push(task_text(round.phase))
+  }
+
+  sentences
+}
+
+fn event_text(app: App) -> Text? {
   round = app.game.round
   match (round.phase, app.news) {
     (_, some(:bumped)) => "A wall is in the way."
+    (_, some(:out_of_hints)) => "You have no hints left."
     (:practice | :searching, _) if round.chalk.mark_in(round.walker.pose.room) is some(mark) =>
       "Your chalk mark {mark.letter()} is here."
     (:practice, _) => "Five rooms meet at each pillar. Try circling one! The gold room is home."
     (:found, _) => "Home in {round.steps} steps! You earn {round.points()} points."
     (:searching, some(:guide_moved(_))) => "The guide has left you."
     (_, some(:guide_moved(move))) => "The guide {move_text(move)}."
-    (_, none) => ""
+    (_, none) => none
   }
 }
 

@@ -105,6 +105,24 @@ test "a round starts with no chalk" {
   expect player.app.game.round.chalk.mark_in(player.app.game.round.walker.pose.room) is none
 }
 
+test "doing what each hint says is a shortest route" {
+  var player = Player.new(seed: u64(each(1..=5)))
+  player.start_search()
+  for distance in ["4 steps", "3 steps", "2 steps"] {
+    _ = player.press("a".repeat(each(0, 1)))
+    screen = player.press("h")
+    expect screen.contains(distance)
+    keys = [("door ahead", "w"), ("your right", "dw"), ("behind you", "s"), ("your left", "aw")]
+    for (phrase, typed) in keys {
+      if screen.contains(phrase) { _ = player.press(typed) }
+    }
+  }
+
+  expect player.press("h").contains("You have no hints left.")
+  player.walk_home()
+  expect player.screen().contains("Home in 4 steps!")
+}
+
 test "any keys can be pressed at any time, on a screen of any size" (choices: List<u8>) {
   var player = Player.new(each((0, 0), (1, 1), (12, 5), (45, 6)))
   for choice in choices.first_items(60) {
