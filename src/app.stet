@@ -2,7 +2,7 @@
 import ./game { Game }
 import ./walker { Move }
 
-pub type Action = move(Move) | chalk | hint | carry_on
+pub type Action = move(Move) | chalk | hint | give_up | carry_on
 
 // What has just happened, where the screen has something to say about it.
 pub type News = guide_moved(Move) | bumped | out_of_hints
@@ -23,6 +23,10 @@ pub fn App.act(edit self, action: Action) {
     }
     :hint => if @game.round.phase is :searching {
       @news = if @game.round.spend_hint() { none } else { :out_of_hints }
+    }
+    :give_up => if @game.round.phase is :searching {
+      @game.round.give_up()
+      @news = none
     }
     :carry_on => if @game.can_start_round() {
       @game.start_round()

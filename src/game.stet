@@ -11,6 +11,8 @@ pub type Phase =
   | led_out    // following the guide away from home
   | searching  // looking for the way back
   | found      // home again
+  | led_home   // following the guide back, after giving up
+  | lost       // home again, thanks to the guide
 
 // Returns the length of the shortest route home from where a round's search begins.
 pub fn start_distance(round: Size) -> Size { 2 + 2 * round }
@@ -61,18 +63,32 @@ fn Round.new(number: Size, maze: Maze, edit rng: Rng) -> Round {
 
 pub fn Round.is_players_turn(self) -> Bool { @phase is :practice | :searching }
 
+pub fn Round.is_guides_turn(self) -> Bool { @phase is :led_out | :led_home }
+
 pub fn Round.points(self) -> Size {
   if @phase is :found { points_for(start_distance(@number), @steps, @hints_spent) } else { 0 }
 }
 
 // Makes the guide's next move, and returns it.
 pub fn Round.follow_guide(edit self) -> Move {
-  require @phase is :led_out
+  require @is_guides_turn()
 
-  move = @lead.pop() else panic("the guide leaves after the last move")
+  move = if @phase is :led_home {
+    guide.move_toward_home(@walker)
+  } else {
+    @lead.pop() else panic("the guide leaves after the last move")
+  }
+
   if not @walker.make(move) { panic("the guide's walk goes through doors") }
-  if @lead.is_empty() { @phase = :searching }
+  if @phase is :led_out and @lead.is_empty() { @phase = :searching }
+  if @phase is :led_home and @walker.pose.room.is_home() { @phase = :lost }
   move
+}
+
+pub fn Round.give_up(edit self) {
+  require @phase is :searching
+
+  (@phase, @hint) = (:led_home, none)
 }
 
 // Makes a move of the player's. Returns false if a wall is in the way.
@@ -129,8 +145,9 @@ pub fn Game.new(seed: u64) -> Game {
 
 pub fn Game.score(self) -> Size { @earlier_points + @round.points() }
 
-pub fn Game.can_start_round(self) -> Bool { @round.phase is :practice | :found }
+pub fn Game.can_start_round(self) -> Bool { @round.phase is not :led_out | :searching }
 
+// A round that was given up is played again at the same distance.
 // The first round is in the maze that was used for practice, and every other is in a new one.
 pub fn Game.start_round(edit self) {
   require @can_start_round()

@@ -73,6 +73,25 @@ test "hints run out, and the next round has one more" {
   expect game.round.hints_left() == 4
 }
 
+test "a player who gives up is led home by a shortest route, and plays the round again" (
+  seed: u64,
+  moves: List<Move>,
+) {
+  var game = Game.new(seed)
+  game.start_search()
+  for move in moves {
+    if game.round.steps_home() > 1 { _ = game.round.make(move) }
+  }
+
+  (maze, distance, walked) =
+    (game.round.walker.maze, game.round.steps_home(), game.round.walker.steps)
+  game.round.give_up()
+  while game.round.is_guides_turn() { _ = game.round.follow_guide() }
+  expect game.round.phase is :lost and game.round.walker.steps == walked + distance
+  game.start_search()
+  expect game.round.number == 1 and game.score() == 0 and game.round.walker.maze != maze
+}
+
 test "practice scores nothing, and the first round starts from home" (moves: List<Move>) {
   var game = Game.new(1)
   for move in moves { _ = game.round.make(move) }

@@ -1,4 +1,4 @@
-// Plans the walk on which the player is led away from home.
+// The guide, who leads the player away from home, and back again if they give up.
 import random { Rng }
 import ./tiling { Room }
 import ./walker { Move, Walker }
@@ -36,5 +36,16 @@ pub fn plan_walk(start: Walker, distance: Size, edit rng: Rng) -> List<Move> {
         attempts.push(Attempt { walker, moves: attempt.moves + exit, steps_home })
       }
     }
+  }
+}
+
+// Returns the next move on a shortest route home.
+pub fn move_toward_home(walker: Walker) -> Move {
+  require not walker.pose.room.is_home()
+
+  match walker.pose.turns_to(walker.maze.hint(walker.pose.room)) {
+    0 => :forward
+    3 => :turn_left
+    else => :turn_right
   }
 }

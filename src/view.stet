@@ -22,6 +22,7 @@ const bindings: List<(Key, Action)> = [
   (:char('c'), :chalk),
   (:char(' '), :chalk),
   (:char('h'), :hint),
+  (:char('g'), :give_up),
   (:enter, :carry_on),
 ]
 
@@ -31,6 +32,7 @@ const key_help: List<(Text, Text)> = [
   ("← → a d", "turn"),
   ("c Space", "chalk, or rub out"),
   ("h", "spend a hint"),
+  ("g", "give up"),
   ("q", "quit"),
 ]
 
@@ -39,6 +41,7 @@ const brief_key_help: List<(Text, Text)> = [
   ("←→", "turn"),
   ("c", "chalk"),
   ("h", "hint"),
+  ("g", "give up"),
   ("q", "quit"),
 ]
 
@@ -56,7 +59,7 @@ pub fn show(edit app: App) {
   }
 
   if ui.is_pressed(:char('q')) { ui.quit() }
-  if app.game.round.phase is :led_out and ui.every("guide", guide_pace) { app.follow_guide() }
+  if app.game.round.is_guides_turn() and ui.every("guide", guide_pace) { app.follow_guide() }
 }
 
 // The disk has the screen's whole height, and the words are beside it.
@@ -156,6 +159,7 @@ fn event_text(app: App) -> Text? {
       "Your chalk mark {mark.letter()} is here."
     (:practice, _) => "Five rooms meet at each pillar. Try circling one! The gold room is home."
     (:found, _) => "Home in {round.steps} steps! You earn {round.points()} points."
+    (:lost, _) => "The guide has led you home."
     (:searching, some(:guide_moved(_))) => "The guide has left you."
     (_, some(:guide_moved(move))) => "The guide {move_text(move)}."
     (_, none) => none
@@ -163,8 +167,9 @@ fn event_text(app: App) -> Text? {
 }
 
 table task_text(phase: Phase) -> Str {
-  :practice  => "Press Enter to be led away."
-  :led_out   => "Remember the way."
-  :searching => "Find your way home."
-  :found     => "Press Enter to go farther out."
+  :practice          => "Press Enter to be led away."
+  :led_out           => "Remember the way."
+  :searching         => "Find your way home."
+  :found             => "Press Enter to go farther out."
+  :led_home or :lost => "Press Enter to try the same distance in a new maze."
 }

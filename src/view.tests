@@ -123,6 +123,19 @@ test "doing what each hint says is a shortest route" {
   expect player.screen().contains("Home in 4 steps!")
 }
 
+test "g has the guide lead the way home, and Enter needn't wait for that" {
+  var player = Player.new()
+  player.start_search()
+  expect player.press("hg").contains("Press Enter to try")
+  if each(true, false) {
+    while player.app.game.round.is_guides_turn() { _ = player.wait(guide_pace) }
+    expect player.screen().contains("The guide has led you home.")
+  }
+
+  screen = player.press("\r")
+  expect screen.contains("Round 1  Score 0") and screen.contains("Remember the way.")
+}
+
 test "any keys can be pressed at any time, on a screen of any size" (choices: List<u8>) {
   var player = Player.new(each((0, 0), (1, 1), (12, 5), (45, 6)))
   for choice in choices.first_items(60) {
