@@ -1,4 +1,5 @@
 // The state of the interface, and what the player can do to it.
+import ./disk { Lag }
 import ./game { Game }
 import ./walker { Move }
 
@@ -7,16 +8,21 @@ pub type Action = move(Move) | chalk | hint | give_up | carry_on
 // What has just happened, where the screen has something to say about it.
 pub type News = guide_moved(Move) | bumped | out_of_hints
 
-pub type App { pub readonly game: Game, pub readonly news: News? = none }
+// A move takes effect at once, and the view then glides after it for this many frames. The guide's
+// moves are slower, so that they can be followed and remembered.
+const player_frames = 6
+const guide_frames = 20
+
+type Glide { move: Move, frames: Size, frames_shown: Size = 0 }
+
+pub type App { pub readonly game: Game, pub readonly news: News? = none, glide: Glide? = none }
 
 pub fn App.new(seed: u64) -> App { App { game: Game.new(seed) } }
 
 // An action that doesn't fit the moment, such as a step while the guide is leading, does nothing.
 pub fn App.act(edit self, action: Action) {
   match action {
-    :move(move) => if @game.round.is_players_turn() {
-      @news = if @game.round.make(move) { none } else { :bumped }
-    }
+    :move(move) => if @game.round.is_players_turn() { @make(move) }
     :chalk => if @game.round.is_players_turn() {
       @game.round.toggle_chalk()
       @news = none
@@ -30,9 +36,35 @@ pub fn App.act(edit self, action: Action) {
     }
     :carry_on => if @game.can_start_round() {
       @game.start_round()
-      @news = none
+      (@news, @glide) = (none, none)
     }
   }
 }
 
-pub fn App.follow_guide(edit self) { @news = :guide_moved(@game.round.follow_guide()) }
+fn App.make(edit self, move: Move) {
+  if @game.round.make(move) {
+    @news = none
+    @glide = Glide { move, frames: player_frames }
+  } else {
+    @news = :bumped
+  }
+}
+
+pub fn App.follow_guide(edit self) {
+  move = @game.round.follow_guide()
+  @news = :guide_moved(move)
+  @glide = Glide { move, frames: guide_frames }
+}
+
+// Returns none when the view is at rest. A glide starts and ends gently.
+pub fn App.lag(self) -> Lag? {
+  glide = try @glide
+  done = F64(glide.frames_shown) / F64(glide.frames)
+  Lag { move: glide.move, share: 1.0 - done * done * (3.0 - 2.0 * done) }
+}
+
+pub fn App.next_frame(edit self) {
+  edit glide = @glide else return
+  glide.frames_shown += 1
+  if glide.frames_shown == glide.frames { @glide = none }
+}

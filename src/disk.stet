@@ -5,11 +5,32 @@
 import extra/tui { Color, Frame, Style }
 import ./chalk { Chalk, Mark }
 import ./maze { Maze }
-import ./sight { Point, Seen, Sight }
+import ./sight { Point, Seen, Sight, step_length }
 import ./tiling { Pose, Room, Side }
+import ./walker { Move }
 
-// What there is to draw. `hint` is how many quarter turns to the right the hinted door is.
-pub data Scene { maze: Maze, pose: Pose, chalk: Chalk = Chalk.new(), hint: Side? = none }
+// How far the view is behind the player's last move, from 1 as it's made to 0 once it's caught up.
+pub data Lag { move: Move, share: F64 }
+
+// What there is to draw.
+pub data Scene {
+  maze: Maze,
+  pose: Pose,
+  chalk: Chalk = Chalk.new(),
+  hint: Side? = none,  // how many quarter turns to the right the hinted door is
+  lag: Lag? = none,
+}
+
+// Takes a point as the view shows it, and returns it as it's seen from the player's pose.
+fn Scene.caught_up(self, point: Point) -> Point {
+  lag = @lag else return point
+  match lag.move {
+    :forward => point.after_walking(lag.share * step_length)
+    :backward => point.after_walking(-lag.share * step_length)
+    :turn_left => point.after_swiveling(-lag.share)
+    :turn_right => point.after_swiveling(lag.share)
+  }
+}
 
 data Rgb { red: F64, green: F64, blue: F64 }
 
@@ -150,8 +171,9 @@ fn room_pixel(seen: Seen, floor: Floor, local: Point, grain: F64) -> Pixel {
 // `floors` has an entry for each of the sight's rooms, so that each is looked up only once.
 type Painter { scene: read Scene, sight: Sight, floors: List<Floor> = [] }
 
-fn Painter.pixel(edit self, point: Point, grain: F64) -> Pixel {
-  if is_on_player(point) { return Pixel { layer: :ink, color: player_color } }
+fn Painter.pixel(edit self, shown: Point, grain: F64) -> Pixel {
+  if is_on_player(shown) { return Pixel { layer: :ink, color: player_color } }
+  point = @scene.caught_up(shown)
   if @scene.hint is some(direction) and is_on_hint(point, direction) {
     return Pixel { layer: :ink, color: hint_color }
   }

@@ -1,4 +1,4 @@
-import ./walker { Move, Walker }
+import ./walker { Walker }
 
 fn picture(scene: Scene, columns: Int, rows: Int) -> List<List<Char>> {
   var frame = Frame.new((columns, rows))
@@ -71,6 +71,18 @@ test "a hint's arrow crosses the side that it points through, and no other" {
   direction = each(0..4)
   cells = picture(Scene { maze: Maze { seed: 1 }, pose, hint: direction }, 48, 24)
   for side in 0..4 { expect has_ink_on(cells, side) == (side == direction) }
+}
+
+test "a glide starts from the picture before the move, and ends at the one after it" {
+  var walker = Walker.new(Maze { seed: 2 }, 1)
+  expect walker.make(:forward) and walker.make(:turn_left)
+  before = Scene { maze: walker.maze, pose: walker.pose }
+  move = each(Move.all)
+  expect walker.make(move)
+  after = Scene { maze: walker.maze, pose: walker.pose }
+  expect picture(Scene { ..after, lag: Lag { move, share: 1.0 } }, 49, 25)
+    == picture(before, 49, 25)
+  expect picture(Scene { ..after, lag: Lag { move, share: 0.0 } }, 49, 25) == picture(after, 49, 25)
 }
 
 test "a frame can be too small to show anything" {

@@ -45,6 +45,13 @@ pub fn Point.after_turning(self, quarters_right: Side) -> Point {
   }
 }
 
+// The same for any angle, in quarter turns. It isn't exact, so it's only for animation.
+pub fn Point.after_swiveling(self, quarters_right: F64) -> Point {
+  angle = quarters_right * pi / 2.0
+  (cos, sin) = (angle.cos(), angle.sin())
+  Point { t: @t, x: cos * @x - sin * @y, y: cos * @y + sin * @x }
+}
+
 // Returns the side of the room that the point is nearest, or farthest beyond. 0 is ahead.
 pub fn Point.nearest_side(self) -> Side {
   if @y.abs() >= @x.abs() {

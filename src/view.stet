@@ -8,6 +8,7 @@ import ./tiling { Side }
 import ./walker { Move }
 
 const guide_pace = 800ms
+const frame_time = 25ms
 const panel_width = 30
 
 const bindings: List<(Key, Action)> = [
@@ -59,7 +60,12 @@ pub fn show(edit app: App) {
   }
 
   if ui.is_pressed(:char('q')) { ui.quit() }
-  if app.game.round.is_guides_turn() and ui.every("guide", guide_pace) { app.follow_guide() }
+  if app.lag() is not none and ui.every("glide", frame_time) { app.next_frame() }
+
+  // The timer is named after the phase, so that each of the guide's walks begins with a full pause.
+  if app.game.round.is_guides_turn() and ui.every(app.game.round.phase.name, guide_pace) {
+    app.follow_guide()
+  }
 }
 
 // The disk has the screen's whole height, and the words are beside it.
@@ -101,14 +107,13 @@ fn key_runs(keys: Str, job: Str) -> List<Run> {
 
 fn maze_disk(app: App, width: ui.Length) {
   round = app.game.round
-  ui.canvas(width: width, (edit frame) => {
-    disk.draw(edit frame, Scene {
-      maze: round.walker.maze,
-      pose: round.walker.pose,
-      chalk: round.chalk,
-      hint: round.hint_direction(),
-    })
-  })
+  ui.canvas(width: width, (edit frame) => disk.draw(edit frame, Scene {
+    maze: round.walker.maze,
+    pose: round.walker.pose,
+    chalk: round.chalk,
+    hint: round.hint_direction(),
+    lag: app.lag(),
+  }))
 }
 
 fn status(app: App) -> List<Text> {

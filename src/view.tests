@@ -136,6 +136,14 @@ test "g has the guide lead the way home, and Enter needn't wait for that" {
   expect screen.contains("Round 1  Score 0") and screen.contains("Remember the way.")
 }
 
+test "the view glides to the new room within a fifth of a second, and then rests" {
+  var player = Player.new(), screens = Set<Text>()
+  screens.add(player.press(up))
+  for _ in 0..8 { screens.add(player.wait(frame_time)) }
+  expect screens.size >= 5
+  expect player.app.lag() is none and player.session.next_timeout() is none
+}
+
 test "any keys can be pressed at any time, on a screen of any size" (choices: List<u8>) {
   var player = Player.new(each((0, 0), (1, 1), (12, 5), (45, 6)))
   for choice in choices.first_items(60) {
