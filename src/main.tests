@@ -19,6 +19,27 @@ test "q quits, and the terminal is put back" {
   expect Stdout.out.contains("quit")
 }
 
+// Returns all that's drawn while the guide leads the first round's walk.
+fn first_walk(seed: Str) -> List<u8> {
+  Env.arguments = ["--seed", seed]
+  start = Stdout.out.size
+  Stdin.after(1s, "\r")
+  Stdin.after(3s, "q")
+  expect main() == 0
+  copy Stdout.out[start..]
+}
+
+test "the same seed gives the same game, and another seed another" {
+  run_as_written()
+  first = first_walk("7")
+  expect first_walk("7") == first and first_walk("8") != first
+}
+
+test "a seed has to be a number" {
+  Env.arguments = ["--seed", "-1"]
+  expect main() == 2
+}
+
 test "Ctrl-C isn't a success" {
   run_as_written()
   Stdin.after(1s, "\x03")

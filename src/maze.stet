@@ -48,7 +48,7 @@ fn Maze.gate_reach(self, room: Room) -> Int? {
   if room.kind() is not :spoke { return none }
   if @is_courtyard(room.neighbor(:inward)) { return 1 }
   luck = @luck(room)
-  is_gate = luck % 100 < gate_percent or room.address.all(digit => digit == 0)
+  is_gate = luck % 100 < gate_percent or room.is_first_in_ring()
   if is_gate { Int(luck / 100 % (longest_reach + 1)) } else { none }
 }
 

@@ -60,6 +60,9 @@ pub fn Room.is_home(self) -> Bool { @address.is_empty() }
 
 pub fn Room.ring(self) -> Size { @address.size }
 
+// This looks from the end, since a long address may well begin with a long run of zeros.
+pub fn Room.is_first_in_ring(self) -> Bool { @address.find_last_where(digit => digit != 0) is none }
+
 // Returns one of four shades, such that no two rooms that share a side have the same one.
 pub fn Room.shade(self) -> Int {
   last = @address.last() else return 0
