@@ -10,6 +10,7 @@ import ./walker { Move }
 const guide_pace = 800ms
 const frame_time = 25ms
 const panel_width = 30
+const panel_height = 18
 
 const bindings: List<(Key, Action)> = [
   (:up, :move(:forward)),
@@ -52,7 +53,8 @@ const key_style = Style { color: :cyan, bold: true }
 // This runs again after every key or timer, so the state changes only inside a handler.
 pub fn show(edit app: App) {
   ui.with_size((columns, rows) => {
-    if columns >= 2 * rows + panel_width + 1 { wide_layout(app, rows) } else { narrow_layout(app) }
+    has_room_beside = columns > 2 * rows + panel_width and rows >= panel_height
+    if has_room_beside { wide_layout(app, rows) } else { narrow_layout(app) }
   })
 
   for (key, action) in bindings {

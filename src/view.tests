@@ -40,7 +40,8 @@ fn Player.walk_home(edit self) {
 }
 
 test "the first screen says how to play, on a wide terminal or a narrow one" {
-  var player = Player.new(each((80, 24), (60, 30), (50, 24), (100, 50), (200, 50)))
+  var player =
+    Player.new(each((80, 24), (60, 30), (50, 24), (80, 14), (80, 18), (100, 50), (200, 50)))
   screen = player.screen()
   for words in ["Practice", "Five rooms", "Enter", "away.", "step", "turn", "quit"] {
     expect screen.contains(words)
