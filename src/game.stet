@@ -53,6 +53,8 @@ pub type Round {
     @phase is :searching
       and not @walker.pose.room.is_home()
       and shown.side == @walker.maze.hint(@walker.pose.room)
+      and @walker.maze.hints_lead_home(@walker.pose.room, shown.steps_home)
+      and not @walker.maze.hints_lead_home(@walker.pose.room, shown.steps_home - 1)
   }
 
 fn Round.new(number: Size, maze: Maze, edit rng: Rng) -> Round {
