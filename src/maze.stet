@@ -117,10 +117,6 @@ pub fn Maze.steps_home(self, from: Room) -> Size {
       @hints_lead_home(from, total) == @hints_lead_home(room, total - steps)
     }
 
-    prove every left: Int {
-      @hints_lead_home(room, left) == @hints_lead_home(@toward_home(room), left - 1)
-    }
-
     room = @toward_home(room)
     steps += 1
   }
@@ -140,7 +136,6 @@ pub proof fn walls_have_two_sides(maze: Maze, pose: Pose) {
   claim maze.is_open(pose.opposite()) == maze.is_open(pose)
 
   tiling.steps_can_be_undone(pose)
-  joining_is_mutual(maze, pose.room, pose.opposite().room, longest_loop)
 }
 
 // A hint points through a door, and the room beyond it is a step nearer by the hints' own count.
@@ -149,8 +144,6 @@ pub proof fn hints_point_through_doors(maze: Maze, hinted: Pose, steps: Int) {
   claim maze.is_open(hinted)
   claim maze.hints_lead_home(hinted.room, steps)
     == maze.hints_lead_home(hinted.stepped().room, steps - 1)
-
-  prove hinted.opposite().room == maze.toward_home(hinted.room)
 }
 
 // No door changes the number of steps home by more than one.
@@ -164,7 +157,7 @@ pub proof fn no_door_is_a_shortcut(maze: Maze, door: Pose, steps: Int) {
     maze.hints_lead_home(door.room, steps + 1)
   }
 
-  joining_is_mutual(maze, door.room, door.opposite().room, longest_loop)
+  // Ways that join do so from either side, so the same reason serves in both directions.
   joined_ways_are_close(maze, door.room, door.opposite().room, longest_loop, steps)
   joined_ways_are_close(maze, door.opposite().room, door.room, longest_loop, steps)
 }

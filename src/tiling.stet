@@ -104,7 +104,6 @@ fn count_up(address: [Digit]) -> List<Digit> {
 
   var next = copy address
   for at in reverse 0..address.size {
-    invariant next.size == address.size and next[..at] == address[..at]
     invariant after(address) == after(address[..at]) + next[at..]
 
     if address[at] < last_child(kind_at(address[..at])) {

@@ -14,15 +14,6 @@ spec fn Maze.ways_join(self, a: Room, b: Room, depth: Int) -> Bool {
     or @ways_join(@toward_home(a), @toward_home(b), depth - 1)
 }
 
-proof fn joining_is_mutual(maze: Maze, a: Room, b: Room, depth: Int) {
-  claim maze.ways_join(a, b, depth) == maze.ways_join(b, a, depth)
-  decreases depth
-
-  if depth > 0 and not a.is_home() and not b.is_home() {
-    joining_is_mutual(maze, maze.toward_home(a), maze.toward_home(b), depth - 1)
-  }
-}
-
 proof fn a_spare_step_does_no_harm(maze: Maze, room: Room, steps: Int) {
   claim if maze.hints_lead_home(room, steps) { maze.hints_lead_home(room, steps + 1) }
   decreases steps

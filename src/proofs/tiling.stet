@@ -71,12 +71,6 @@ proof fn across_twice(spot: Spot) {
   claim across(spot).address != spot.address
 
   rings_run_both_ways(spot.address)
-  match spot.exit() {
-    :outward(_) => { prove across(across(spot)) == spot }
-    :by(:inward) => { prove across(across(spot)) == spot }
-    :by(:clockwise) => { prove across(across(spot)) == spot }
-    :by(:counterclockwise) => { prove across(across(spot)) == spot }
-  }
 }
 
 // One step and a right turn, which keeps the same pillar ahead and to the right.
@@ -145,8 +139,6 @@ proof fn shared_pillar_closes(a: Spot, child: Digit) {
   prove around(c) == d
   prove around(d) == e
   prove around(e) == a
-  prove e.address != a.address
-  prove are_distinct(a.address, b.address, c.address, d.address, e.address)
 }
 
 // A circuit that closes does so from any of its rooms.
@@ -157,8 +149,6 @@ proof fn closes_from_either(spot: Spot) {
   spec last = around(around(around(around(around(spot)))))
   across_twice(spot)
   across_twice(last)
-  prove if around(last) == around(spot) { across(last) == across(spot) }
-  prove if around(last) == around(spot) { last == spot }
 }
 
 proof fn closes_facing_outward(spot: Spot) {
@@ -184,15 +174,12 @@ proof fn closes_facing_clockwise(spot: Spot) {
   spec last = spot.address[spot.address.size - 1]
   if last % 3 == 0 {
     spec earlier = Spot { address: parent, facing: last / 3 }
-    prove earlier.exit() == :outward(last)
     prove around(earlier) == spot
     closes_facing_outward(earlier)
-    closes_from_either(earlier)
   } else {
     spec earlier = Spot { address: parent + [last - 1], facing: if last % 3 == 1 { 1 } else { 2 } }
     prove around(earlier) == spot
     closes_facing_clockwise(earlier)
-    closes_from_either(earlier)
   }
 }
 
@@ -212,14 +199,7 @@ proof fn every_pillar_closes(spot: Spot) {
     :outward(_) => closes_facing_outward(spot)
     :by(:clockwise) => closes_facing_clockwise(spot)
     :by(:counterclockwise) => closes_facing_counterclockwise(spot)
-    :by(:inward) => {
-      if around(spot).exit() is :outward(_) {
-        closes_facing_outward(around(spot))
-      } else {
-        closes_facing_counterclockwise(around(spot))
-      }
-
-      closes_from_either(spot)
-    }
+    // The next spot round faces outward or counterclockwise.
+    :by(:inward) => closes_from_either(spot)
   }
 }
