@@ -2,7 +2,6 @@
 //
 // Floats are used only here, and only to measure from the player's own room, so their error can't
 // build up as the player walks. Which room is which is left to the exact addresses.
-import arrays
 import math { pi }
 import ./maze { Maze }
 import ./tiling { Pose, Side }
@@ -75,12 +74,12 @@ pub fn Point.gap_to_corner(self) -> F64 {
 // A room in view. Its sides are counted from the one that `pose` faces.
 pub type Seen {
   pub readonly pose: Pose,
-  pub readonly is_open: [Bool; 4],
+  pub readonly is_open: List<Bool>,
   beyond: [Size?; 4] = [none, none, none, none],
 }
 
 fn Seen.new(maze: Maze, take pose: Pose) -> Seen {
-  is_open = arrays.map([0, 1, 2, 3], side => maze.is_open(pose.turned(side)))
+  is_open = List.filled_by(4, side => maze.is_open(pose.turned(side)))
   Seen { pose, is_open }
 }
 
