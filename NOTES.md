@@ -11,5 +11,19 @@
 3. A wall is a wall from both sides, and nobody walks through one.
 4. I can always get home.
 5. A hint points through a door that begins a shortest route home, taking walls into account.
-6. Each round starts farther from home than the one before.
+6. Each time I get home, the next round starts farther out.
 7. The disk shows the maze as it really is around me, with my room in the middle and ahead at the top.
+
+## Other rules that a player would notice
+- Home has four doors, and its four pillars can always be circled.
+- One straight corridor leads out from home forever, and practice starts facing along it.
+- Corridors tend to curve around home, and the maze has loops as well as dead ends.
+- A room keeps its color, and has a different one from its neighbors if the terminal has 256 colors.
+- Round 1 is in the practice maze. Every round starts at home with no chalk.
+- Practice has no hints, and earns nothing.
+- While the guide leads, the keys for moving, chalk and hints do nothing.
+- Turning and walking into a wall cost nothing.
+- A hint shows until I leave the room, and asking again before then is free. Unspent hints don't carry over.
+- Chalk is unlimited, with one mark to a room. Letters start again at A after Z.
+- A round that I give up earns nothing, and is played again at the same distance in a new maze. Enter skips the walk home.
+- Nothing is saved when I quit.
