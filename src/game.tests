@@ -92,6 +92,14 @@ test "a player who gives up is led home by a shortest route, and plays the round
   expect game.round.number == 1 and game.score() == 0 and game.round.walker.maze != maze
 }
 
+test "a round starts in a maze where the guide has to turn round to leave home" {
+  var game = Game.new(10993005566124368375)
+  game.start_search()
+  game.round.give_up()
+  game.start_search()
+  expect game.round.steps_home() == 4
+}
+
 test "practice scores nothing, and the first round starts from home" (moves: List<Move>) {
   var game = Game.new(1)
   for move in moves { _ = game.round.make(move) }

@@ -7,8 +7,14 @@ import ./walker { Move, Walker }
 // corridor around home, and end a long walk with home in plain sight.
 const steps_per_ring = 3
 
-// One way to leave a room: the turns to make, and then a step.
-const exits: List<List<Move>> = [[:forward], [:turn_left, :forward], [:turn_right, :forward]]
+// The ways to leave a room: the turns to make, and then a step. Turning round is only of use at
+// home, where the door behind may be the only one that leads far enough.
+const exits: List<List<Move>> = [
+  [:forward],
+  [:turn_left, :forward],
+  [:turn_right, :forward],
+  [:turn_right, :turn_right, :forward],
+]
 
 data Attempt { walker: Walker, moves: List<Move>, steps_home: Size }
 

@@ -25,6 +25,12 @@ test "the walk goes through doors, never doubles back, and ends as far out as wa
   expect Set.of(rooms).size == rooms.size
 }
 
+test "the only way out may be the door behind the guide" {
+  maze = Maze { seed: 14201563881249970602 }
+  rooms = rooms_on_walk(maze, 2, 10)
+  expect maze.steps_home(rooms[rooms.size - 1]) == 10
+}
+
 test "some walks leave a shortcut to find" {
   seeds = List.filled_by(100, seed => u64(seed))
   expect seeds.count(seed => rooms_on_walk(Maze { seed }, 0, 8).size > 9) >= 10
