@@ -79,7 +79,7 @@ pub type Seen {
 }
 
 fn Seen.new(maze: Maze, take pose: Pose) -> Seen {
-  is_open = List.filled_by(4, side => maze.is_open(pose.turned(side)))
+  is_open = List.filled_by(4, side => maze.is_open((copy pose).turned(side)))
   Seen { pose, is_open }
 }
 
