@@ -1,4 +1,5 @@
 // A Session runs the view with no terminal.
+import ./tiling { Pose }
 
 const up = "\x1b[A"
 const down = "\x1b[B"
@@ -25,6 +26,8 @@ fn Player.wait(edit self, time: Duration) -> Text {
   @session.advance(time)
   @screen()
 }
+
+fn Player.pose(self) -> Pose { @app.game.round.walker.pose }
 
 fn Player.start_search(edit self) {
   _ = @press("\r")
@@ -55,6 +58,49 @@ test "the arrows and the letters both circle a pillar in five turns" {
     _ = player.press(corner)
     expect player.app.game.round.walker.pose.room.is_home() == (turns == 5)
   }
+}
+
+// Circling a pillar works in a mirror too, so it can't tell left from right.
+test "each key moves the way that it's labeled" {
+  var player = Player.new()
+  start = player.pose()
+  (keys, expected) = each(
+    ([up, "w"], start.stepped()),
+    ([down, "s"], start.turned(2).stepped().turned(2)),
+    ([right, "d"], start.turned(1)),
+    ([left, "a"], start.turned(3)),
+  )
+
+  _ = player.press(keys[each(0, 1)])
+  expect player.pose() == expected
+}
+
+// Returns the words for the move from one pose to the next.
+fn words_for(before: Pose, after: Pose) -> Str {
+  if after == before.turned(1) { return "turns right" }
+  if after == before.turned(3) { return "turns left" }
+  expect after == before.stepped()
+  "steps forward"
+}
+
+test "the guide says what it has just done, on the way out and on the way home" {
+  var said = Set<Text>()
+  for seed in 1..=4 {
+    var player = Player.new((40, 12), u64(seed))
+    for (key, phase) in [("\r", Phase.led_out), ("g", :led_home)] {
+      _ = player.press(key)
+      loop {
+        before = player.pose()
+        screen = player.wait(guide_pace)
+        if player.app.game.round.phase != phase { break }
+        words = words_for(before, player.pose())
+        expect screen.contains("The guide {words}.")
+        said.add("{phase.name} {words}")
+      }
+    }
+  }
+
+  expect said.size == 6
 }
 
 test "the guide moves by itself, and keys don't disturb it" {

@@ -26,6 +26,9 @@ pub fn Walker.make(edit self, move: Move) -> Bool {
 
   claim if result and move is :forward { @pose == (old @pose).stepped() }
   claim if result and move is :backward { @pose == (old @pose).turned(2).opposite() }
+  claim if move is :turn_right { @pose == (old @pose).turned(1) }
+  claim if move is :turn_left { @pose.turned(1) == old @pose }
+  claim if result and move is :forward | :backward { @steps == old @steps + 1 }
 
   match move {
     :turn_left => @pose = @pose.turned(3)
