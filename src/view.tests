@@ -1,4 +1,5 @@
 // A Session runs the view with no terminal.
+import ./cells { Cell, cells_in, chalk_cyan, hint_green, home_gold, player_red }
 import ./tiling { Pose }
 
 const up = "\x1b[A"
@@ -12,10 +13,12 @@ fn Player.new(size: (Int, Int) = (80, 24), seed: u64 = 1) -> Player {
   Player { app: App.new(seed), session: ui.Session.new(size) }
 }
 
-fn Player.screen(edit self) -> Text {
+fn Player.frame(edit self) -> tui.Frame {
   edit app = @app
-  @session.render((edit provider) => with ui.View = edit provider { show(edit app) }).text()
+  @session.render((edit provider) => with ui.View = edit provider { show(edit app) })
 }
+
+fn Player.screen(edit self) -> Text { @frame().text() }
 
 fn Player.press(edit self, keys: Str) -> Text {
   @session.send_keys(keys)
@@ -144,6 +147,74 @@ test "chalk is found again by the long way round a pillar, and can be rubbed out
   expect player.press("dw").contains("Your chalk mark A is here.")
   expect not player.press(" ").contains("Your chalk")
   expect player.press("c").contains("Your chalk mark B is here.")
+}
+
+// Returns where the player sees the cells that `is_wanted` picks, once the view is at rest, in
+// quarter turns to the right of straight up. Returns none if there are no such cells.
+fn Player.sees(edit self, is_wanted: fn(Cell) -> Bool) -> Side? {
+  while @app.lag() is not none { @app.next_frame() }
+  cells = cells_in(@frame())
+  (player_x, player_y) = middle_of(cells.filter(cell => cell.style.color == player_red))
+    else panic("the player isn't drawn")
+  (x, y) = try middle_of(cells.filter(cell => is_wanted(cell)))
+  (across, above) = (x - player_x, player_y - y)
+  if above.abs() > across.abs() {
+    if above > 0.0 { 0 } else { 2 }
+  } else {
+    if across > 0.0 { 1 } else { 3 }
+  }
+}
+
+// A row counts as two columns.
+fn middle_of(cells: [Cell]) -> (F64, F64)? {
+  if cells.is_empty() { return none }
+  count = F64(cells.size)
+  (F64(cells.sum(cell => cell.column)) / count, F64(cells.sum(cell => 2 * cell.row)) / count)
+}
+
+fn is_hint(cell: Cell) -> Bool { cell.style.color == hint_green }
+
+fn is_mark_a(cell: Cell) -> Bool { cell.glyph == 'A' and cell.style.background == chalk_cyan }
+
+fn is_home(cell: Cell) -> Bool { cell.glyph == '⌂' and cell.style.background == home_gold }
+
+// One has the words beside the disk, and the other has them above and below it.
+const both_layouts = [(80, 24), (50, 28)]
+
+test "home and a chalk mark are drawn where they lie, until the mark is rubbed out" {
+  var player = Player.new(each(both_layouts))
+  _ = player.press("wcs")
+  for side in [0, 3, 2, 1] {
+    expect player.sees(is_mark_a) == side
+    _ = player.press(right)
+  }
+
+  _ = player.press("wc")
+  for side in [2, 3, 0, 1] {
+    expect player.sees(is_home) == side
+    _ = player.press(left)
+  }
+
+  _ = player.press("s")
+  expect player.sees(is_mark_a) is none
+}
+
+test "the hint's arrow and words point to a room nearer home, whichever way the player faces" {
+  var player = Player.new(each(both_layouts), u64(each(1, 2)))
+  player.start_search()
+  expect player.sees(is_hint) is none
+  maze = player.app.game.round.walker.maze
+  _ = player.press("h")
+  for _ in 0..4 {
+    side = player.sees(is_hint) else panic("there's no arrow")
+    door = player.pose().turned(side)
+    expect maze.is_open(door) and maze.steps_home(door.stepped().room) == 3
+    expect player.screen().contains(["door ahead", "your right", "behind you", "your left"][side])
+    _ = player.press(right)
+  }
+
+  _ = player.press(["w", "dw", "s", "aw"][player.sees(is_hint) else panic("there's no arrow")])
+  expect player.sees(is_hint) is none
 }
 
 test "a round starts with no chalk" {
