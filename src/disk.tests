@@ -1,3 +1,5 @@
+import random
+import ./cells { Cell, cells_in, chalk_cyan, home_gold }
 import ./walker { Walker }
 
 fn picture(scene: Scene, columns: Int, rows: Int) -> List<List<Char>> {
@@ -89,4 +91,114 @@ test "a frame can be too small to show anything" {
   scene = Scene { maze: Maze { seed: 1 }, pose: Pose { room: Room.home(), facing: 0 } }
   rows = each(0..4)
   expect picture(scene, each(0..6), rows).size <= rows
+}
+
+// The rest compares the disk with a model that shares nothing with sight.stet. It takes the disk as
+// the complex numbers, and moves about it by Möbius maps.
+data Complex { up: F64, right: F64 }
+
+// Returns where this point of the disk goes when the middle slides up to `reach`.
+fn Complex.slid(self, reach: F64) -> Complex {
+  (a, b, c, d) = (@up + reach, @right, 1.0 + reach * @up, reach * @right)
+  Complex { up: (a * c + b * d) / (c * c + d * d), right: (b * c - a * d) / (c * c + d * d) }
+}
+
+fn Complex.turned(self, quarters_right: Int) -> Complex {
+  var point = self
+  for _ in 0..quarters_right { point = Complex { up: -point.right, right: point.up } }
+  point
+}
+
+// How far up the disk the next room's middle is, and the side between: φ^-1.5, and half that way.
+const to_next_room = 0.485868
+const to_side = 0.259264
+
+// Beside the middle of a room, and clear of the player, any chalk and the walls.
+const bare_floor = Complex { up: -0.15, right: 0.15 }
+
+// A disk that's large enough to show the rooms two steps away in full.
+type Chart { cells: Map<(Int, Int), Cell> }
+
+const chart_rows = 70
+
+fn Chart.new(scene: Scene) -> Chart {
+  var frame = Frame.new((2 * chart_rows, chart_rows))
+  draw(edit frame, scene)
+  Chart { cells: Map.of(cells_in(frame), cell => ((cell.column, cell.row), cell)) }
+}
+
+// Returns the cell that shows `local`, a point of the room that's reached by turning and stepping.
+fn Chart.cell_at(self, turns: [Int], local: Complex) -> Cell {
+  var point = local
+  for turn in reverse turns { point = point.slid(to_next_room).turned(turn) }
+  radius = F64(chart_rows)
+  column = (radius + (radius + 1.0) * point.right).floor().to_int() else panic("not a number")
+  row = ((radius - (radius + 1.0) * point.up) / 2.0).floor().to_int() else panic("not a number")
+  @cells.get((column, row)) else panic("that's off the disk")
+}
+
+// Returns the turns that lead to each room within two steps, walls or not, and the pose there.
+fn rooms_near(pose: Pose) -> List<(List<Int>, Pose)> {
+  var rooms: List<(List<Int>, Pose)> = [([], pose)]
+  for first in 0..4 {
+    next = pose.turned(first).stepped()
+    rooms.push(([first], next))
+    for second in [0, 1, 3] { rooms.push(([first, second], next.turned(second).stepped())) }
+  }
+
+  rooms
+}
+
+// Returns the poses on a short wander that begins in `ring`, and then turns round on the spot.
+fn poses_in_ring(ring: Size) -> List<Pose> {
+  var rng = random.new(u64(ring)), pose = Pose { room: Room.home(), facing: 0 }
+  while pose.room.ring() < ring { pose = pose.turned(rng.below(4)).stepped() }
+  [pose, pose.turned(1), pose.turned(2), pose.turned(3), pose.stepped(), pose.turned(1).stepped()]
+}
+
+test "every wall, door and chalk mark within two steps is drawn where it lies" {
+  maze = Maze { seed: 5 }
+  poses = poses_in_ring(each(1, 40))
+  var chalk = Chalk.new()
+  for at, (_, near) in rooms_near(poses[0]) {
+    if at % 3 == 2 { chalk.toggle(near.room) }
+  }
+
+  for pose in poses {
+    chart = Chart.new(Scene { maze, pose, chalk })
+    for (turns, near) in rooms_near(pose) {
+      for side in 0..4 {
+        glyph = chart.cell_at(turns, Complex { up: to_side, right: 0.0 }.turned(side)).glyph
+        expect (glyph is ' ' | '·') == maze.is_open(near.turned(side))
+      }
+
+      // This is just behind the player, who covers the very middle of the first room.
+      background = chart.cell_at(turns, Complex { up: -0.1, right: 0.0 }).style.background
+      expect (background == chalk_cyan) == (chalk.mark_in(near.room) is not none)
+    }
+  }
+}
+
+test "a room has one color from every side, which its neighbors don't have, and home is gold" {
+  maze = Maze { seed: 5 }
+  var colors = Map<Room, Color>()
+  for pose in poses_in_ring(each(1, 40)) {
+    chart = Chart.new(Scene { maze, pose })
+    for (turns, near) in rooms_near(pose) {
+      color = chart.cell_at(turns, bare_floor).style.background
+      expect colors.get_or_insert(near.room, color) == color
+      expect (color == home_gold) == near.room.is_home()
+    }
+  }
+
+  for room, color in colors {
+    for facing in 0..4 {
+      expect colors.get(Pose { room, facing }.stepped().room) != color
+    }
+  }
+}
+
+test "no two floors have the same color" {
+  colors = floor_colors.flat_map(row => row.map(floor => floor.color()))
+  expect Set.of(colors + [home_gold, chalk_cyan]).size == colors.size + 2
 }

@@ -173,6 +173,10 @@ pub proof fn steps_can_be_undone(pose: Pose) {
   across_twice(spot_of(pose))
 }
 
+pub proof fn neighbors_have_different_shades(pose: Pose) {
+  claim pose.opposite().room.shade() != pose.room.shade()
+}
+
 // Stepping and turning right goes through five different rooms, and then is back as it began.
 pub proof fn five_rooms_meet_at_a_pillar(a: Pose, b: Pose, c: Pose, d: Pose, e: Pose) {
   require b == a.stepped().turned(1), c == b.stepped().turned(1)
