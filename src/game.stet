@@ -3,7 +3,7 @@ import random { Rng }
 import ./chalk { Chalk }
 import ./guide
 import ./maze { Maze }
-import ./tiling { Side }
+import ./tiling { Room, Side }
 import ./walker { Move, Walker }
 
 pub type Phase =
@@ -153,6 +153,15 @@ pub fn Game.can_start_round(self) -> Bool { @round.phase is not :led_out | :sear
 // The first round is in the maze that was used for practice, and every other is in a new one.
 pub fn Game.start_round(edit self) {
   require @can_start_round()
+  claim @round.phase is :led_out and @round.walker.pose.room.is_home()
+  claim every room: Room { @round.chalk.mark_in(room) is none }
+  claim @round.steps == 0 and @round.hints_spent == 0 and @score() == (old self).score()
+  claim if old @round.phase is :practice { @round.walker.maze == old @round.walker.maze }
+  claim if old @round.phase is :found {
+    start_distance(@round.number) > start_distance(old @round.number)
+  } else {
+    @round.number == old @round.number
+  }
 
   @earlier_points = @score()
   number = if @round.phase is :found { @round.number + 1 } else { @round.number }

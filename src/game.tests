@@ -26,6 +26,22 @@ test "each round starts farther out, and shortest routes earn all the points" (s
   }
 }
 
+test "round 1 is in the practice maze, and each round after it is in a new one" (
+  seed: u64,
+  wins: [Bool; 4],
+) {
+  var game = Game.new(seed)
+  var mazes = Set.of([game.round.walker.maze])
+  game.start_search()
+  expect mazes.has(game.round.walker.maze)
+  for is_won in wins {
+    if is_won { game.round.walk_home() } else { game.round.give_up() }
+    game.start_search()
+    expect not mazes.has(game.round.walker.maze)
+    mazes.add(game.round.walker.maze)
+  }
+}
+
 test "a route twice as long earns half, and turns and bumps are free" (seed: u64) {
   var game = Game.new(seed)
   game.start_search()
