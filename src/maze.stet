@@ -55,10 +55,18 @@ fn Maze.gate_reach(self, room: Room) -> Int? {
 fn Maze.way_home(self, room: Room) -> Way {
   require not room.is_home()
   claim room.has_way(result)
+  claim (result is :inward) == (@gate_reach(room) is not none)
+  claim if result is not :inward {
+    (result is :counterclockwise) == (@steps_back(room.neighbor(:counterclockwise), 1) is not none)
+  }
 
   if @gate_reach(room) is not none { return :inward }
   var behind = copy room
-  for distance in 1..=longest_reach {
+  for distance in 1..longest_reach + 1 {
+    invariant not behind.is_home()
+    invariant @steps_back(room.neighbor(:counterclockwise), 1)
+      == @steps_back(behind.neighbor(:counterclockwise), distance)
+
     behind = behind.neighbor(:counterclockwise)
     if @gate_reach(behind) is some(reach) {
       return if distance <= reach { :counterclockwise } else { :clockwise }
@@ -110,13 +118,16 @@ pub fn Maze.hint(self, room: Room) -> Side {
 // Returns the length of a shortest route home.
 pub fn Maze.steps_home(self, from: Room) -> Size {
   claim @hints_lead_home(from, result) and not @hints_lead_home(from, result - 1)
+  claim terminates
 
   var room = copy from, steps = 0
   while not room.is_home() {
+    decreases (room.ring(), @most_steps_to_gate(room))
     invariant every total: Int {
       @hints_lead_home(from, total) == @hints_lead_home(room, total - steps)
     }
 
+    proof hints_make_progress(self, room)
     room = @toward_home(room)
     steps += 1
   }
@@ -130,6 +141,17 @@ pub spec fn Maze.hints_lead_home(self, room: Room, steps: Int) -> Bool {
 
   if steps <= 0 { return steps == 0 and room.is_home() }
   room.is_home() or @hints_lead_home(@toward_home(room), steps - 1)
+}
+
+// A number of steps, which can be too large for an Int.
+pub spec data Steps { count: Int }
+
+// No room is walled off, whether or not anyone has been there.
+pub proof fn every_room_can_reach_home(maze: Maze, room: Room) {
+  claim any steps: Steps { maze.hints_lead_home(room, steps.count) }
+
+  spec steps = Steps { count: maze.hinted_steps(room) }
+  prove maze.hints_lead_home(room, steps.count)
 }
 
 pub proof fn walls_have_two_sides(maze: Maze, pose: Pose) {

@@ -173,6 +173,23 @@ pub proof fn steps_can_be_undone(pose: Pose) {
   across_twice(spot_of(pose))
 }
 
+// A number that falls with each step clockwise, until the ring begins again.
+pub spec fn Room.ring_left(self) -> Int {
+  claim result >= 0
+
+  countdown(@address)
+}
+
+pub proof fn rings_come_round(room: Room) {
+  require not room.is_home()
+  claim room.neighbor(:clockwise).neighbor(:counterclockwise) == room
+  claim room.neighbor(:clockwise).ring_left() < room.ring_left()
+    or room.neighbor(:clockwise).is_first_in_ring()
+
+  rings_run_both_ways(room.address)
+  counts_down_until_it_wraps(room.address)
+}
+
 pub proof fn neighbors_have_different_shades(pose: Pose) {
   claim pose.opposite().room.shade() != pose.room.shade()
 }

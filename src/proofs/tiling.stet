@@ -38,6 +38,19 @@ proof fn rings_run_both_ways(address: [Digit]) {
   claim after(before(address)) == address
 }
 
+// Reads an address as a number in base 12, counting down from the end of its ring.
+spec fn countdown(address: [Digit]) -> Int {
+  claim if is_address(address) { result >= 0 }
+
+  last = address.last() else return 0
+  12 * countdown(address[..address.size - 1]) + 11 - last
+}
+
+proof fn counts_down_until_it_wraps(address: [Digit]) {
+  require is_address(address)
+  claim countdown(after(address)) < countdown(address) or after(address).all(digit => digit == 0)
+}
+
 // A Pose whose address has no limit on its size.
 spec data Spot { address: List<Digit>, facing: Side }
 
