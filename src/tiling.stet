@@ -5,7 +5,9 @@
 // a run of rooms in the next ring, so a room's address is the list of which child to take, ring by
 // ring, from home. Each room has exactly one address, and no address is ever rounded or cut short.
 
-part proofs/tiling
+import ./plane { Axis, Place }
+
+part proofs/tiling, proofs/places
 
 // The sides of a room are numbered clockwise. The same numbers count quarter turns to the right.
 pub type Side = Int where 0 <= it < 4
@@ -207,4 +209,28 @@ pub proof fn five_rooms_meet_at_a_pillar(a: Pose, b: Pose, c: Pose, d: Pose, e: 
   prove spot_of(e) == around(spot_of(d))
 
   every_pillar_closes(spot_of(a))
+}
+
+// Whether `poses` begins at home, and then has the pose after each turn and step of `route`.
+pub spec fn follows(route: [Side], poses: [Pose]) -> Bool {
+  poses.size == route.size + 1
+    and poses[0].room.is_home()
+    and poses[0].facing == 0
+    and every at, turn in route {
+      poses[at].turned(turn).stepped() returns _
+        and poses[at].turned(turn).stepped() == poses[at + 1]
+    }
+}
+
+// Two routes that end at the same address end at the same point of the hyperbolic plane.
+pub proof fn addresses_match_places(one: [Side], ones: [Pose], other: [Side], others: [Pose]) {
+  require follows(one, ones), follows(other, others)
+  claim if ones[one.size].room == others[other.size].room {
+    plane.place_after(one) == plane.place_after(other)
+  }
+
+  poses_follow_spots(one, ones)
+  poses_follow_spots(other, others)
+  address_gives_place(one)
+  address_gives_place(other)
 }

@@ -46,13 +46,13 @@ fn Golden.times_phi(self) -> Golden { Golden { a: @b, b: @a.add(@b) } }
 fn Golden.negated(self) -> Golden { Golden { a: @a.neg(), b: @b.neg() } }
 
 // One coordinate of the walker's position, and of the directions ahead and to the right.
-data Axis { center: Golden, ahead: Golden, right: Golden }
+data Coordinate { center: Golden, ahead: Golden, right: Golden }
 
 // Someone who keeps track of where they are in both ways.
-data Surveyor { pose: Pose, axes: List<Axis> }
+data Surveyor { pose: Pose, axes: List<Coordinate> }
 
 fn Surveyor.new() -> Surveyor {
-  axes = List.filled_by(3, at => Axis {
+  axes = List.filled_by(3, at => Coordinate {
     center: golden(if at == 0 { 1 } else { 0 }),
     ahead: golden(if at == 1 { 1 } else { 0 }),
     right: golden(if at == 2 { 1 } else { 0 }),
@@ -65,10 +65,10 @@ fn Surveyor.turn_and_step(edit self, turn: Side) {
   @pose = @pose.turned(turn).stepped()
   for edit axis in @axes {
     for _ in 0..turn {
-      axis = Axis { ..axis, ahead: axis.right, right: axis.ahead.negated() }
+      axis = Coordinate { ..axis, ahead: axis.right, right: axis.ahead.negated() }
     }
 
-    axis = Axis {
+    axis = Coordinate {
       ..axis,
       center: axis.center.times_phi().plus(axis.ahead),
       ahead: axis.center.plus(axis.ahead).times_phi(),
