@@ -61,3 +61,68 @@ pub spec fn place_after(route: [Int]) -> Place {
     y: y_axis().walked(route).center,
   }
 }
+
+// Undoes `walked`.
+pub spec fn Axis.walked_back(self, route: [Int]) -> Axis {
+  turn = route.last() else return self
+  @turned(2).stepped().turned(2 - turn).walked_back(route[..route.size - 1])
+}
+
+pub proof fn walking_back_undoes_a_walk(axis: Axis, route: [Int]) {
+  claim axis.walked(route).walked_back(route) == axis
+  claim axis.walked_back(route).walked(route) == axis
+  decreases route.size
+
+  if route.last() is some(turn) {
+    walking_back_undoes_a_walk(axis, route[..route.size - 1])
+    walking_back_undoes_a_walk(axis.turned(2).stepped().turned(2 - turn), route[..route.size - 1])
+  }
+}
+
+spec fn Golden.times(self, other: Golden) -> Golden {
+  Golden { a: @a * other.a + @b * other.b, b: @a * other.b + @b * other.a + @b * other.b }
+}
+
+// Any axis is a mix of the three that a place is measured on.
+spec fn Axis.mix(self, t: Golden, x: Golden, y: Golden) -> Golden {
+  @center.times(t).plus(@right.times(x)).plus(@ahead.times(y))
+}
+
+spec fn Axis.mixed(self, t: Axis, x: Axis, y: Axis) -> Axis {
+  Axis {
+    center: @mix(t.center, x.center, y.center),
+    ahead: @mix(t.ahead, x.ahead, y.ahead),
+    right: @mix(t.right, x.right, y.right),
+  }
+}
+
+proof fn moves_are_linear(axis: Axis, t: Axis, x: Axis, y: Axis, turn: Int) {
+  claim axis.mixed(t, x, y).turned(turn)
+    == axis.mixed(t.turned(turn), x.turned(turn), y.turned(turn))
+  claim axis.mixed(t, x, y).stepped() == axis.mixed(t.stepped(), x.stepped(), y.stepped())
+}
+
+proof fn walks_are_linear(axis: Axis, route: [Int]) {
+  claim axis.walked(route)
+    == axis.mixed(t_axis().walked(route), x_axis().walked(route), y_axis().walked(route))
+  decreases route.size
+
+  if route.last() is some(turn) {
+    spec rest = route[..route.size - 1]
+    spec t = t_axis().walked(rest)
+    spec x = x_axis().walked(rest)
+    spec y = y_axis().walked(rest)
+    walks_are_linear(axis, rest)
+    moves_are_linear(axis, t, x, y, turn)
+    moves_are_linear(axis, t.turned(turn), x.turned(turn), y.turned(turn), 0)
+  }
+}
+
+// So two routes that reach the same place agree on every axis.
+pub proof fn a_place_is_the_same_on_any_axis(axis: Axis, one: [Int], other: [Int]) {
+  require place_after(one) == place_after(other)
+  claim axis.walked(one).center == axis.walked(other).center
+
+  walks_are_linear(axis, one)
+  walks_are_linear(axis, other)
+}

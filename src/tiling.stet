@@ -222,15 +222,15 @@ pub spec fn follows(route: [Side], poses: [Pose]) -> Bool {
     }
 }
 
-// Two routes that end at the same address end at the same point of the hyperbolic plane.
+// Two routes end at the same address just when they end at the same point of the hyperbolic plane.
 pub proof fn addresses_match_places(one: [Side], ones: [Pose], other: [Side], others: [Pose]) {
   require follows(one, ones), follows(other, others)
-  claim if ones[one.size].room == others[other.size].room {
-    plane.place_after(one) == plane.place_after(other)
-  }
+  claim (ones[one.size].room == others[other.size].room)
+    == (plane.place_after(one) == plane.place_after(other))
 
   poses_follow_spots(one, ones)
   poses_follow_spots(other, others)
   address_gives_place(one)
   address_gives_place(other)
+  if plane.place_after(one) == plane.place_after(other) { place_gives_address(one, other) }
 }
