@@ -5,6 +5,8 @@
 // five to a corner, neighbors' centers are a distance d apart, where cosh d = φ. So every
 // coordinate has the form a + bφ for whole a and b.
 
+part proofs/plane
+
 // The number a + bφ. Since φ is irrational, each number can be written in only one way.
 pub spec data Golden { a: Int, b: Int }
 
@@ -18,6 +20,10 @@ pub spec fn Golden.negated(self) -> Golden { Golden { a: -@a, b: -@b } }
 
 // φ² = φ + 1
 pub spec fn Golden.times_phi(self) -> Golden { Golden { a: @b, b: @a + @b } }
+
+pub spec fn Golden.times(self, other: Golden) -> Golden {
+  Golden { a: @a * other.a + @b * other.b, b: @a * other.b + @b * other.a + @b * other.b }
+}
 
 // One coordinate of someone's position, and of the directions ahead of them and to their right.
 pub spec data Axis { center: Golden, ahead: Golden, right: Golden }
@@ -79,50 +85,32 @@ pub proof fn walking_back_undoes_a_walk(axis: Axis, route: [Int]) {
   }
 }
 
-spec fn Golden.times(self, other: Golden) -> Golden {
-  Golden { a: @a * other.a + @b * other.b, b: @a * other.b + @b * other.a + @b * other.b }
-}
-
-// Any axis is a mix of the three that a place is measured on.
-spec fn Axis.mix(self, t: Golden, x: Golden, y: Golden) -> Golden {
-  @center.times(t).plus(@right.times(x)).plus(@ahead.times(y))
-}
-
-spec fn Axis.mixed(self, t: Axis, x: Axis, y: Axis) -> Axis {
-  Axis {
-    center: @mix(t.center, x.center, y.center),
-    ahead: @mix(t.ahead, x.ahead, y.ahead),
-    right: @mix(t.right, x.right, y.right),
-  }
-}
-
-proof fn moves_are_linear(axis: Axis, t: Axis, x: Axis, y: Axis, turn: Int) {
-  claim axis.mixed(t, x, y).turned(turn)
-    == axis.mixed(t.turned(turn), x.turned(turn), y.turned(turn))
-  claim axis.mixed(t, x, y).stepped() == axis.mixed(t.stepped(), x.stepped(), y.stepped())
-}
-
-proof fn walks_are_linear(axis: Axis, route: [Int]) {
-  claim axis.walked(route)
-    == axis.mixed(t_axis().walked(route), x_axis().walked(route), y_axis().walked(route))
-  decreases route.size
-
-  if route.last() is some(turn) {
-    spec rest = route[..route.size - 1]
-    spec t = t_axis().walked(rest)
-    spec x = x_axis().walked(rest)
-    spec y = y_axis().walked(rest)
-    walks_are_linear(axis, rest)
-    moves_are_linear(axis, t, x, y, turn)
-    moves_are_linear(axis, t.turned(turn), x.turned(turn), y.turned(turn), 0)
-  }
-}
-
-// So two routes that reach the same place agree on every axis.
+// Two routes that reach the same place agree on every axis.
 pub proof fn a_place_is_the_same_on_any_axis(axis: Axis, one: [Int], other: [Int]) {
   require place_after(one) == place_after(other)
   claim axis.walked(one).center == axis.walked(other).center
 
   walks_are_linear(axis, one)
   walks_are_linear(axis, other)
+}
+
+// Returns the cosh of the distance between two places.
+pub spec fn Place.dot(self, other: Place) -> Golden {
+  opaque
+
+  @t.times(other.t).plus(@x.times(other.x).plus(@y.times(other.y)).times_phi().negated())
+}
+
+// This checks the model itself. Every place is on the hyperboloid, and every step has the length
+// whose cosh is φ.
+pub proof fn the_plane_is_hyperbolic(route: [Int], turn: Int) {
+  claim place_after(route).dot(place_after(route)) == whole(1)
+  claim place_after(route).dot(place_after(route + [turn])) == whole(1).times_phi()
+
+  spec t = t_axis().walked(route)
+  spec x = x_axis().walked(route)
+  spec y = y_axis().walked(route)
+  walks_stay_upright(route)
+  turns_stay_upright(t, x, y, turn)
+  steps_stay_upright(t.turned(turn), x.turned(turn), y.turned(turn))
 }
