@@ -57,6 +57,11 @@ pub type Round {
       and not @walker.maze.hints_lead_home(@walker.pose.room, shown.steps_home - 1)
   }
 
+  // The rest of the guide's walk goes through doors, and ends at par.
+  claim if @phase is :led_out {
+    guide.leads_out(@walker, @lead.reversed(), start_distance(@number))
+  }
+
 fn Round.new(number: Size, maze: Maze, edit rng: Rng) -> Round {
   walker = Walker.new(maze, rng.below(4))
   lead = guide.plan_walk(walker, start_distance(number), edit rng).reversed()
@@ -74,6 +79,10 @@ pub fn Round.points(self) -> Size {
 // Makes the guide's next move, and returns it.
 pub fn Round.follow_guide(edit self) -> Move {
   require @is_guides_turn()
+  claim (old @walker).after(result) == @walker
+  claim if old @phase is :led_out and @phase is not :led_out {
+    @phase is :searching and @walker.is_steps_from_home(start_distance(@number))
+  }
 
   move = if @phase is :led_home {
     guide.move_toward_home(@walker)

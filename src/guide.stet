@@ -1,7 +1,7 @@
 // The guide, who leads the player away from home, and back again if they give up.
 import random { Rng }
 import ./tiling { Room }
-import ./walker { Move, Walker }
+import ./walker { Move, Walker, walks_join }
 
 // A walk may spend this many steps on each ring that it has reached. Otherwise it could follow a
 // corridor around home, and end a long walk with home in plain sight.
@@ -18,23 +18,37 @@ const exits: List<List<Move>> = [
 
 data Attempt { walker: Walker, moves: List<Move>, steps_home: Size }
 
+spec fn Attempt.is_from(self, start: Walker) -> Bool {
+  start.after_all(@moves) == @walker and @walker.is_steps_from_home(@steps_home)
+}
+
+// Whether `moves` go through doors, and end exactly `distance` steps from home.
+pub spec fn leads_out(start: Walker, moves: [Move], distance: Int) -> Bool {
+  start.after_all(moves) is some(end) and end.is_steps_from_home(distance)
+}
+
 // Returns moves that take `start`, who is at home, to a room whose shortest route home has exactly
 // `distance` steps. The walk never enters a room twice or gets nearer to home, but it may go the
 // long way round a pillar.
 pub fn plan_walk(start: Walker, distance: Size, edit rng: Rng) -> List<Move> {
   require start.pose.room.is_home()
+  claim leads_out(start, result, distance)
 
   var attempts: List<Attempt> = [Attempt { walker: start, moves: [], steps_home: 0 }]
   var visited = Set<Room>()
   loop {
+    invariant every waiting in attempts { waiting.is_from(start) }
+
     attempt = attempts.pop() else panic("some corridor leads straight out from home")
     if attempt.steps_home == distance { return attempt.moves }
     if visited.has(attempt.walker.pose.room) { continue }
     visited.add(attempt.walker.pose.room)
 
     for exit in rng.sample(exits, exits.size) {
-      var walker = copy attempt.walker
-      if not exit.all(move => walker.make(move)) { continue }
+      invariant every waiting in attempts { waiting.is_from(start) }
+
+      walker = attempt.walker.after_each(exit) else continue
+      proof walks_join(start, attempt.moves, exit)
       room = walker.pose.room
       steps_home = walker.maze.steps_home(room)
       if attempt.steps_home <= steps_home <= steps_per_ring * room.ring()
@@ -48,6 +62,8 @@ pub fn plan_walk(start: Walker, distance: Size, edit rng: Rng) -> List<Move> {
 // Returns the next move on a shortest route home.
 pub fn move_toward_home(walker: Walker) -> Move {
   require not walker.pose.room.is_home()
+  claim result is not :backward
+  claim (result is :forward) == (walker.pose.facing == walker.maze.hint(walker.pose.room))
 
   match walker.pose.turns_to(walker.maze.hint(walker.pose.room)) {
     0 => :forward

@@ -44,3 +44,49 @@ pub fn Walker.make(edit self, move: Move) -> Bool {
 
   true
 }
+
+// Returns the walker after a move, or none if a wall is in the way.
+pub fn Walker.after(self, move: Move) -> Walker? {
+  var walker = copy self
+  if walker.make(move) { walker } else { none }
+}
+
+// What `after_each` works out.
+pub spec fn Walker.after_all(self, moves: [Move]) -> Walker? {
+  decreases moves.size
+
+  first = moves.first() else return self
+  (try @after(first)).after_all(moves[1..])
+}
+
+// Returns the walker after all the moves, or none if a wall is in the way of one.
+pub fn Walker.after_each(self, moves: [Move]) -> Walker? {
+  claim result == @after_all(moves)
+
+  var walker = copy self
+  for at, move in moves {
+    invariant @after_all(moves) == walker.after_all(moves[at..])
+
+    walker = try walker.after(move)
+  }
+
+  walker
+}
+
+pub proof fn walks_join(walker: Walker, first: [Move], second: [Move]) {
+  claim if walker.after_all(first) is some(middle) {
+    walker.after_all(first + second) == middle.after_all(second)
+  }
+
+  decreases first.size
+
+  if first.first() is some(move) and walker.after(move) is some(next) {
+    walks_join(next, first[1..], second)
+  }
+}
+
+// Whether a shortest route home has exactly `distance` steps.
+pub spec fn Walker.is_steps_from_home(self, distance: Int) -> Bool {
+  @maze.hints_lead_home(@pose.room, distance)
+    and not @maze.hints_lead_home(@pose.room, distance - 1)
+}
