@@ -26,7 +26,7 @@ const steps_per_hint = 2
 
 // A shortest route with no hints earns all of a round's points, and one twice as long earns half.
 fn points_for(distance: Size, steps: Size, hints: Size) -> Size {
-  require 0 < distance <= steps
+  proved require 0 < distance <= steps
   claim result <= points_per_step * distance
   claim (result == points_per_step * distance) == (steps == distance and hints == 0)
 
@@ -62,6 +62,16 @@ pub type Round {
     guide.leads_out(@walker, @lead.reversed(), start_distance(@number))
   }
 
+  // A search lasts just until the player is home, and nobody gets there in fewer steps than par.
+  claim if @phase is :searching | :found {
+    (@phase is :found) == @walker.pose.room.is_home()
+      and not @walker.maze.hints_lead_home(@walker.pose.room, start_distance(@number) - @steps - 1)
+  }
+
+  claim if @phase is :practice | :led_out { @steps == 0 and @hints_spent == 0 }
+  claim if @phase is :led_home | :lost { (@phase is :lost) == @walker.pose.room.is_home() }
+  claim @hints_spent <= hint_allowance(@number)
+
 fn Round.new(number: Size, maze: Maze, edit rng: Rng) -> Round {
   walker = Walker.new(maze, rng.below(4))
   lead = guide.plan_walk(walker, start_distance(number), edit rng).reversed()
@@ -80,6 +90,7 @@ pub fn Round.points(self) -> Size {
 pub fn Round.follow_guide(edit self) -> Move {
   require @is_guides_turn()
   claim (old @walker).after(result) == @walker
+  claim identical(@chalk, old @chalk) and @steps == old @steps and @number == old @number
   claim if old @phase is :led_out and @phase is not :led_out {
     @phase is :searching and @walker.is_steps_from_home(start_distance(@number))
   }
@@ -107,8 +118,29 @@ pub fn Round.make(edit self, move: Move) -> Bool {
   require @is_players_turn()
   claim @walker.maze == old @walker.maze and identical(@chalk, old @chalk)
   claim (@phase is :found) == (old @phase is :searching and result and @walker.pose.room.is_home())
+  claim if result {
+    (old @walker).after(move) == @walker
+  } else {
+    (old @walker).after(move) is none and identical(self, old self)
+  }
 
+  // Only the steps of a search are counted, and a hint lasts until one is taken.
+  claim if old @phase is :searching and @walker.pose.room != old @walker.pose.room {
+    @steps == old @steps + 1 and @hint is none
+  } else {
+    @steps == old @steps and @hint == old @hint
+  }
+
+  claim @hints_spent == old @hints_spent and @number == old @number
+
+  spec before = @walker
   if not @walker.make(move) { return false }
+  spec door = before.pose.turned(if move is :backward { 2 } else { 0 })
+  proof tiling.steps_can_be_undone(door)
+  proof if move is :forward | :backward {
+    maze.no_door_is_a_shortcut(before.maze, door, start_distance(@number) - @steps - 2)
+  }
+
   if @phase is :searching {
     if move is :forward | :backward { (@steps, @hint) = (@steps + 1, none) }
     if @walker.pose.room.is_home() { @phase = :found }
@@ -124,6 +156,8 @@ pub fn Round.spend_hint(edit self) -> Bool {
   require @phase is :searching
   claim result == (@hint is not none)
   claim result == (old @hint is not none or (old self).hints_left() > 0)
+  claim @hints_spent == old @hints_spent + (if result and old @hint is none { 1 } else { 0 })
+  claim identical(self, Round { ..old self, hint: @hint, hints_spent: @hints_spent })
 
   if @hint is not none { return true }
   if @hints_left() == 0 { return false }
@@ -144,7 +178,15 @@ pub fn Round.hint_direction(self) -> Side? {
   @walker.pose.turns_to(hint.side)
 }
 
-pub fn Round.toggle_chalk(edit self) { @chalk.toggle(@walker.pose.room) }
+pub fn Round.toggle_chalk(edit self) {
+  claim every room: Room {
+    (@chalk.mark_in(room) == (old @chalk).mark_in(room)) == (room != @walker.pose.room)
+  }
+
+  claim identical(self, Round { ..old self, chalk: @chalk })
+
+  @chalk.toggle(@walker.pose.room)
+}
 
 pub type Game { pub round: Round, earlier_points: Size = 0, rng: Rng }
 
