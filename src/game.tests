@@ -21,6 +21,7 @@ test "each round starts farther out, and shortest routes earn all the points" (s
   for (distance, score) in [(4, 100), (6, 250), (8, 450), (10, 700)] {
     game.start_search()
     expect game.round.steps_home() == distance and not game.can_start_round()
+    expect game.round.hints_left() == 2 + game.round.number
     game.round.walk_home()
     expect game.round.phase is :found and game.round.steps == distance and game.score() == score
   }
@@ -114,6 +115,13 @@ test "a round starts in a maze where the guide has to turn round to leave home" 
   game.round.give_up()
   game.start_search()
   expect game.round.steps_home() == 4
+}
+
+test "practice starts facing along a straight corridor" (seed: u64) {
+  var game = Game.new(seed)
+  for distance in 1..=20 {
+    expect game.round.make(:forward) and game.round.steps_home() == distance
+  }
 }
 
 test "practice scores nothing, and the first round starts from home" (moves: List<Move>) {

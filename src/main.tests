@@ -20,8 +20,8 @@ test "q quits, and the terminal is put back" {
 }
 
 // Returns all that's drawn while the guide leads the first round's walk.
-fn first_walk(seed: Str) -> List<u8> {
-  Env.arguments = ["--seed", seed]
+fn first_walk(seed: Str?) -> List<u8> {
+  Env.arguments = if seed is some(number) { ["--seed", number] } else { [] }
   start = Stdout.out.size
   Stdin.after(1s, "\r")
   Stdin.after(3s, "q")
@@ -33,6 +33,11 @@ test "the same seed gives the same game, and another seed another" {
   run_as_written()
   first = first_walk("7")
   expect first_walk("7") == first and first_walk("8") != first
+}
+
+test "with no seed, each game is a new one" {
+  run_as_written()
+  expect first_walk(none) != first_walk(none)
 }
 
 test "a seed has to be a number" {

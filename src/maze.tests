@@ -79,6 +79,12 @@ fn can_circle_pillar(maze: Maze, from: Pose) -> Bool {
   true
 }
 
+test "home's four pillars can be circled in any maze" (seed: u64) {
+  for facing in 0..4 {
+    expect can_circle_pillar(Maze { seed }, Pose { room: Room.home(), facing })
+  }
+}
+
 test "the maze has plenty of walls, and pillars to walk around" {
   maze = Maze { seed: u64(each(0..4)) }
   poses = poses_within(4)

@@ -32,6 +32,10 @@ fn Player.wait(edit self, time: Duration) -> Text {
 
 fn Player.pose(self) -> Pose { @app.game.round.walker.pose }
 
+fn Player.finish_glide(edit self) {
+  while @app.lag() is not none { @app.next_frame() }
+}
+
 fn Player.start_search(edit self) {
   _ = @press("\r")
   while @app.game.round.phase is :led_out { _ = @wait(guide_pace) }
@@ -111,7 +115,7 @@ test "the guide moves by itself, and keys don't disturb it" {
   expect player.press("\r").contains("Remember the way.")
   expect player.wait(guide_pace).contains("The guide ")
   while player.app.game.round.phase is :led_out {
-    _ = player.press("wwa\r")
+    _ = player.press("wwachg\r")
     _ = player.wait(guide_pace)
   }
 
@@ -127,6 +131,39 @@ test "getting home is scored, and Enter starts the next round" {
   expect player.screen().contains("Home in 4 steps!")
   screen = player.press("\r")
   expect screen.contains("Round 2  Score 100") and screen.contains("Steps 0  Par 6")
+}
+
+test "a later round shows its own hints, steps and points, and the total score" {
+  var player = Player.new()
+  player.start_search()
+  player.walk_home()
+  player.start_search()
+  expect player.screen().contains("Hints 4") and player.press("h").contains("Hints 3")
+  player.walk_home()
+  for words in ["Home in 6 steps!", "112", "Round 2  Score 212", "Steps 6  Par 6"] {
+    expect player.screen().contains(words)
+  }
+}
+
+test "the panel says what each key does" {
+  var player = Player.new()
+  screen = player.screen().words().list().join(" ")
+  for help in [
+    "↑ w step forward", "↓ s step back", "← → a d turn", "c Space chalk", "h spend a hint",
+    "g give up", "q quit",
+  ] {
+    expect screen.contains(help)
+  }
+}
+
+test "practice has no hints and can't be given up, and a round starts with no old news" {
+  var player = Player.new()
+  first = player.screen()
+  expect player.press("hg") == first
+  player.start_search()
+  _ = player.press("g")
+  _ = player.wait(guide_pace)
+  expect not player.press("\r").contains("The guide ")
 }
 
 test "walking into a wall says so" {
@@ -152,7 +189,7 @@ test "chalk is found again by the long way round a pillar, and can be rubbed out
 // Returns where the player sees the cells that `is_wanted` picks, once the view is at rest, in
 // quarter turns to the right of straight up. Returns none if there are no such cells.
 fn Player.sees(edit self, is_wanted: fn(Cell) -> Bool) -> Side? {
-  while @app.lag() is not none { @app.next_frame() }
+  @finish_glide()
   cells = cells_in(@frame())
   (player_x, player_y) = middle_of(cells.filter(cell => cell.style.color == player_red))
     else panic("the player isn't drawn")
@@ -217,6 +254,15 @@ test "the hint's arrow and words point to a room nearer home, whichever way the 
   expect player.sees(is_hint) is none
 }
 
+test "chalk works in a round too, and its letters start again after Z" {
+  var player = Player.new((40, 12))
+  player.start_search()
+  for letter in "ABCDEFGHIJKLMNOPQRSTUVWXYZA".chars {
+    expect player.press("c").contains("Your chalk mark {letter} is here.")
+    expect not player.press("c").contains("Your chalk")
+  }
+}
+
 test "a round starts with no chalk" {
   var player = Player.new()
   _ = player.press("c\r")
@@ -260,6 +306,27 @@ test "the view glides to the new room within a fifth of a second, and then rests
   for _ in 0..8 { screens.add(player.wait(frame_time)) }
   expect screens.size >= 5
   expect player.app.lag() is none and player.session.next_timeout() is none
+}
+
+// The rows between the words, in the narrow layout.
+fn Player.disk_rows(edit self) -> Text { @screen().lines()[1..26].join("\n") }
+
+test "a glide starts from the picture that was showing, whoever moves" {
+  var player = Player.new((49, 30))
+  for key in [up, right, left, down] {
+    before = player.disk_rows()
+    _ = player.press(key)
+    expect player.disk_rows() == before
+    player.finish_glide()
+  }
+
+  _ = player.press("\r")
+  while player.app.game.round.phase is :led_out {
+    before = player.disk_rows()
+    _ = player.wait(guide_pace)
+    expect player.disk_rows() == before
+    player.finish_glide()
+  }
 }
 
 test "any keys can be pressed at any time, on a screen of any size" (choices: List<u8>) {
