@@ -1,5 +1,5 @@
 import random
-import ./cells { Cell, cells_in, chalk_cyan, home_gold }
+import ./cells { Cell, cells_in, chalk_cyan, hint_green, home_gold, player_red }
 import ./walker { Walker }
 
 fn picture(scene: Scene, columns: Int, rows: Int) -> List<List<Char>> {
@@ -116,22 +116,22 @@ const to_side = 0.259264
 // Beside the middle of a room, and clear of the player, any chalk and the walls.
 const bare_floor = Complex { up: -0.15, right: 0.15 }
 
-// A disk that's large enough to show the rooms two steps away in full.
-type Chart { cells: Map<(Int, Int), Cell> }
+const corner = Complex { up: 0.2814, right: 0.2814 }
 
-const chart_rows = 70
+type Chart { rows: Size, cells: Map<(Int, Int), Cell> }
 
-fn Chart.new(scene: Scene) -> Chart {
-  var frame = Frame.new((2 * chart_rows, chart_rows))
+// By default, the disk is large enough to show the rooms two steps away in full.
+fn Chart.new(scene: Scene, rows: Size = 70) -> Chart {
+  var frame = Frame.new((2 * rows, rows))
   draw(edit frame, scene)
-  Chart { cells: Map.of(cells_in(frame), cell => ((cell.column, cell.row), cell)) }
+  Chart { rows, cells: Map.of(cells_in(frame), cell => ((cell.column, cell.row), cell)) }
 }
 
 // Returns the cell that shows `local`, a point of the room that's reached by turning and stepping.
 fn Chart.cell_at(self, turns: [Int], local: Complex) -> Cell {
   var point = local
   for turn in reverse turns { point = point.slid(to_next_room).turned(turn) }
-  radius = F64(chart_rows)
+  radius = F64(@rows)
   column = (radius + (radius + 1.0) * point.right).floor().to_int() else panic("not a number")
   row = ((radius - (radius + 1.0) * point.up) / 2.0).floor().to_int() else panic("not a number")
   @cells.get((column, row)) else panic("that's off the disk")
@@ -177,6 +177,74 @@ test "every wall, door and chalk mark within two steps is drawn where it lies" {
       expect (background == chalk_cyan) == (chalk.mark_in(near.room) is not none)
     }
   }
+}
+
+test "on a small terminal, no wall within two steps is left out" {
+  maze = Maze { seed: 5 }
+  for pose in poses_in_ring(each(1, 40)) {
+    chart = Chart.new(Scene { maze, pose }, 24)
+    for (turns, near) in rooms_near(pose) {
+      for side in 0..4 {
+        glyph = chart.cell_at(turns, Complex { up: to_side, right: 0.0 }.turned(side)).glyph
+        expect maze.is_open(near.turned(side)) or glyph is not ' ' | '·'
+      }
+    }
+  }
+}
+
+test "home's doors are dotted lines, with a pillar at each end" {
+  chart = Chart.new(Scene { maze: Maze { seed: 5 }, pose: Pose { room: Room.home(), facing: 0 } })
+  for side in 0..4 {
+    expect chart.cell_at([], corner.turned(side)).glyph == '█'
+    expect [-0.015, 0.0, 0.015].any(offset => {
+      chart.cell_at([], Complex { up: to_side + offset, right: 0.0 }.turned(side)).glyph == '·'
+    })
+  }
+}
+
+// Returns how many cells of each row have ink of this color, from the top down.
+fn Chart.widths(self, color: Color) -> List<Int> {
+  var widths = Map<Int, Int>()
+  for (_, row), cell in @cells {
+    if cell.style.color == color { widths.increment(row) }
+  }
+
+  widths.values()
+}
+
+test "the player and a hint that's ahead both point up the screen" {
+  pose = Pose { room: Room.home(), facing: 0 }
+  widths =
+    Chart.new(Scene { maze: Maze { seed: 5 }, pose, hint: 0 }).widths(each(player_red, hint_green))
+  expect widths[0] < widths[2] < widths[4] and widths[0] < widths[widths.size - 1]
+}
+
+test "a cell's character has ink just where its pixels do" {
+  (top, bottom, glyph) = each(
+    ("..", "..", " "),
+    ("#.", "..", "▘"),
+    (".#", "..", "▝"),
+    ("##", "..", "▀"),
+    ("..", "#.", "▖"),
+    ("#.", "#.", "▌"),
+    (".#", "#.", "▞"),
+    ("##", "#.", "▛"),
+    ("..", ".#", "▗"),
+    ("#.", ".#", "▚"),
+    (".#", ".#", "▐"),
+    ("##", ".#", "▜"),
+    ("..", "##", "▄"),
+    ("#.", "##", "▙"),
+    (".#", "##", "▟"),
+    ("##", "##", "█"),
+  )
+
+  var pixels: [Pixel?; 4] = [none, none, none, none]
+  for at, mark in (top + bottom).bytes {
+    pixels[at] = Pixel { layer: if mark == '#' { :ink } else { :floor }, color: wall_color }
+  }
+
+  expect cell_of(pixels).0 == glyph
 }
 
 test "a room has one color from every side, which its neighbors don't have, and home is gold" {
