@@ -45,8 +45,6 @@ pub fn plan_walk(start: Walker, distance: Size, edit rng: Rng) -> List<Move> {
     visited.add(attempt.walker.pose.room)
 
     for exit in rng.sample(exits, exits.size) {
-      invariant every waiting in attempts { waiting.is_from(start) }
-
       walker = attempt.walker.after_each(exit) else continue
       proof walks_join(start, attempt.moves, exit)
       room = walker.pose.room

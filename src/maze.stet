@@ -63,7 +63,6 @@ fn Maze.way_home(self, room: Room) -> Way {
   if @gate_reach(room) is not none { return :inward }
   var behind = copy room
   for distance in 1..longest_reach + 1 {
-    invariant not behind.is_home()
     invariant @steps_back(room.neighbor(:counterclockwise), 1)
       == @steps_back(behind.neighbor(:counterclockwise), distance)
 

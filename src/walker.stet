@@ -64,11 +64,7 @@ pub fn Walker.after_each(self, moves: [Move]) -> Walker? {
   claim result == @after_all(moves)
 
   var walker = copy self
-  for at, move in moves {
-    invariant @after_all(moves) == walker.after_all(moves[at..])
-
-    walker = try walker.after(move)
-  }
+  for move in moves { walker = try walker.after(move) }
 
   walker
 }

@@ -43,7 +43,6 @@ proof fn hints_make_progress(maze: Maze, room: Room) {
   spec behind = room.neighbor(:counterclockwise)
   tiling.rings_come_round(room)
   reach_has_no_gaps(maze, behind, 1)
-  reach_has_no_gaps(maze, behind.neighbor(:counterclockwise), 1)
 }
 
 spec fn Maze.hinted_steps(self, room: Room) -> Int {

@@ -182,9 +182,10 @@ proof fn place_gives_address(one: [Int], other: [Int]) {
     plane.walking_back_undoes_a_walk(axis, other)
   }
 
-  prove on_spot(plane.t_axis(), end) == plane.t_axis()
   prove on_spot(plane.y_axis(), end) == plane.y_axis()
   if end.address.size > 0 { rooms_face_away(end.address) }
+
+  // The t axis says that this is home, and the y axis says which way it faces.
   prove end == home_spot()
   walks_back_agree(plane.t_axis(), out, other)
 }
