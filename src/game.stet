@@ -90,6 +90,7 @@ pub fn Round.points(self) -> Size {
 pub fn Round.follow_guide(edit self) -> Move {
   require @is_guides_turn()
   claim (old @walker).after(result) == @walker
+  claim if old @phase is :led_home { @phase is :led_home | :lost and @points() == 0 }
   claim identical(@chalk, old @chalk) and @steps == old @steps and @number == old @number
   claim if old @phase is :led_out and @phase is not :led_out {
     @phase is :searching and @walker.is_steps_from_home(start_distance(@number))
@@ -109,6 +110,7 @@ pub fn Round.follow_guide(edit self) -> Move {
 
 pub fn Round.give_up(edit self) {
   require @phase is :searching
+  claim @phase is :led_home and identical(self, Round { ..old self, phase: @phase, hint: none })
 
   (@phase, @hint) = (:led_home, none)
 }
