@@ -270,3 +270,43 @@ test "no two floors have the same color" {
   colors = floor_colors.flat_map(row => row.map(floor => floor.color()))
   expect Set.of(colors + [home_gold, chalk_cyan]).size == colors.size + 2
 }
+
+// Returns the pairs of rooms that look joined, since a bare pixel of one touches a bare pixel of
+// the other. It leaves out the last two columns before the rim, where walls fade away.
+fn rooms_that_look_joined(scene: Scene, columns: Size, rows: Size) -> Set<(Room, Room)> {
+  var frame = Frame.new((columns, rows))
+  draw(edit frame, scene)
+  lens = Lens.new(columns, rows)
+  inner_lens = Lens { ..lens, radius: lens.radius - 2.0 }
+  var sight = Sight.new(scene.maze, scene.pose), bare = Map<(Int, Int), Size>()
+  for Cell { column, row, glyph, .. } in cells_in(frame) {
+    shape = quadrants.find("{glyph}") else 0
+    for quadrant in 0..4 {
+      point = inner_lens.point(column, row, quadrant) else continue
+      if (shape >> quadrant) % 2 == 1 { continue }
+      (index, _) = sight.locate(scene.caught_up(point))
+      bare[(2 * column + quadrant % 2, 2 * row + quadrant / 2)] = index
+    }
+  }
+
+  var pairs = Set<(Room, Room)>()
+  for (x, y), here in bare {
+    for beside in [(x + 1, y), (x - 1, y), (x, y + 1), (x, y - 1)] {
+      there = bare.get(beside) else continue
+      if here != there {
+        pairs.add((sight.rooms[here].pose.room, sight.rooms[there].pose.room))
+      }
+    }
+  }
+
+  pairs
+}
+
+test "on a terminal of 30 rows, a wall two steps away reaches its pillar" {
+  maze = Maze { seed: 2 }
+  pose = Pose { room: Room.home(), facing: 0 }
+  wall = pose.turned(1).stepped().turned(1).stepped()
+  expect not maze.is_open(wall)
+  expect not rooms_that_look_joined(Scene { maze, pose }, 60, 30)
+    .has((wall.room, wall.stepped().room))
+}
