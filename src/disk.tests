@@ -310,3 +310,40 @@ test "on a terminal of 30 rows, a wall two steps away reaches its pillar" {
   expect not rooms_that_look_joined(Scene { maze, pose }, 60, 30)
     .has((wall.room, wall.stepped().room))
 }
+
+fn rooms_through_doors(maze: Maze, room: Room) -> List<Room> {
+  doors = List.filled_by(4, facing => Pose { room, facing }).filter(door => maze.is_open(door))
+  doors.map(door => door.stepped().room)
+}
+
+type DiskWidth = Int where 14 <= it <= 80
+type Percent = Int where 0 <= it <= 100
+
+test "rooms look joined only through doors, at any size and throughout a glide" (
+  seed: u64,
+  turns: [Side; 5],
+  columns: DiskWidth,
+  glide: (Move, Percent)?,
+) {
+  maze = Maze { seed }
+  var pose = Pose { room: Room.home(), facing: 0 }
+  for turn in turns { pose = pose.stepped().turned(turn) }
+  lag = glide.map(((move, percent)) => Lag { move, share: F64(percent) / 100.0 })
+  joined = rooms_that_look_joined(Scene { maze, pose, lag }, columns, columns.ceil_div(2))
+  for (one, other) in joined {
+    // Two pixels beside a pillar can have the corner of a third room between them.
+    next = rooms_through_doors(maze, one)
+    expect next.has(other) or next.any(middle => rooms_through_doors(maze, middle).has(other))
+  }
+}
+
+test "the doors of the nearest five rooms look open, on a disk of 11 to 40 rows" {
+  maze = Maze { seed: 5 }
+  rows = each(11..=40)
+  pose = poses_in_ring(7)[rows % 6]
+  joined = rooms_that_look_joined(Scene { maze, pose }, 2 * rows, rows)
+  for (turns, near) in rooms_near(pose) {
+    if turns.size > 1 { continue }
+    for beyond in rooms_through_doors(maze, near.room) { expect joined.has((near.room, beyond)) }
+  }
+}
