@@ -145,10 +145,19 @@ fn Scene.floor(self, room: Room) -> Floor {
   Floor { color, label: if room.is_home() { :home } else { none } }
 }
 
+// Returns the sinh of the distance to the room's nearest wall. Beside a pillar, a point can be on a
+// wall's line although it's nearer to a door.
+fn gap_to_wall(seen: Seen, local: Point) -> F64 {
+  var gap = F64.infinity()
+  for side in 0..4 {
+    if not seen.is_open[side] { gap = min(gap, local.gap_to_side(side)) }
+  }
+
+  gap
+}
+
 // Returns what's at `local` in the room `seen`, before any fog.
 fn room_pixel(seen: Seen, floor: Floor, local: Point, grain: F64) -> Pixel {
-  side = local.nearest_side()
-  gap = local.gap_to_side(side)
   is_chalked = floor.label is some(:chalk(_)) and local.t < chalk_radius.cosh()
   color = if is_chalked { chalk_color } else { floor.color }
   ground = Pixel { layer: :floor, color, label: floor.label, off_center: local.t }
@@ -159,9 +168,9 @@ fn room_pixel(seen: Seen, floor: Floor, local: Point, grain: F64) -> Pixel {
     ground
   } else if local.gap_to_corner() < max(pillar_radius, half_pixel) {
     Pixel { layer: :ink, color: pillar_color }
-  } else if not seen.is_open[side] and gap < max(wall_radius, half_pixel) {
+  } else if gap_to_wall(seen, local) < max(wall_radius, half_pixel) {
     Pixel { layer: :ink, color: wall_color }
-  } else if gap < half_pixel and grain < last_doorway_grain {
+  } else if local.gap_to_side(local.nearest_side()) < half_pixel and grain < last_doorway_grain {
     Pixel { ..ground, layer: :doorway }
   } else {
     ground
