@@ -338,3 +338,12 @@ test "any keys can be pressed at any time, on a screen of any size" (choices: Li
 
   expect not player.session.has_quit()
 }
+
+test "a terminal that's too short for the maze says so, and the maze comes back when it grows" {
+  var player = Player.new((120, each(8, 10)))
+  expect player.screen().contains("Enlarge the window to see the maze.")
+  player.session.resize((120, 12))
+  expect not player.screen().contains("Enlarge")
+  _ = player.press("w")
+  expect player.sees(cell => cell.glyph == '⌂') == 2
+}
