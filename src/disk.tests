@@ -347,3 +347,23 @@ test "the doors of the nearest five rooms look open, on a disk of 11 to 40 rows"
     for beyond in rooms_through_doors(maze, near.room) { expect joined.has((near.room, beyond)) }
   }
 }
+
+test "a disk of any size shows the player, their room's walls and doors, and a hint" {
+  maze = Maze { seed: 5 }
+  room = poses_in_ring(7)[0].room
+  (columns, rows) = (each(1..=22), each(1..=11))
+  for facing in 0..4 {
+    pose = Pose { room, facing }
+    var frame = Frame.new((columns, rows))
+    draw(edit frame, Scene { maze, pose, hint: pose.turns_to(maze.hint(room)) })
+    cells = cells_in(frame)
+    has_disk = cells.any(cell => cell.style != Style {})
+    if columns >= 14 and rows >= 7 { expect has_disk }
+    if not has_disk { continue }
+    for color in [player_red, hint_green] { expect cells.any(cell => cell.style.color == color) }
+    joined = rooms_that_look_joined(Scene { maze, pose }, columns, rows)
+    for side in 0..4 {
+      expect joined.has((room, pose.turned(side).stepped().room)) == maze.is_open(pose.turned(side))
+    }
+  }
+}
