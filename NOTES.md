@@ -19,6 +19,8 @@
 - One straight corridor leads out from home forever, and practice starts facing along it.
 - Corridors tend to curve around home, and the maze has loops as well as dead ends.
 - A room keeps its color, and has a different one from its neighbors if the terminal has 256 colors.
+- Toward the rim, first the doors' dots and then the walls are left out. Walls are whole until the last two columns.
+- If there's no room for a disk of 14 by 7 cells, a notice takes its place. The keys still work.
 - Round 1 is in the practice maze. Every round starts at home with no chalk.
 - Practice has no hints, and earns nothing.
 - While the guide leads, the keys for moving, chalk and hints do nothing.

@@ -330,7 +330,7 @@ test "a glide starts from the picture that was showing, whoever moves" {
 }
 
 test "any keys can be pressed at any time, on a screen of any size" (choices: List<u8>) {
-  var player = Player.new(each((0, 0), (1, 1), (12, 5), (45, 6)))
+  var player = Player.new(each((0, 0), (1, 1), (12, 5), (45, 6), (16, 16)))
   for choice in choices.first_items(60) {
     player.session.send_event(:key(bindings[choice % bindings.size].0, :plain))
     _ = player.wait(guide_pace)
