@@ -16,6 +16,11 @@ fn Round.walk_home(edit self) {
   }
 }
 
+fn Game.win_round(edit self) {
+  @start_search()
+  @round.walk_home()
+}
+
 test "each round starts farther out, and shortest routes earn all the points" (seed: u64) {
   var game = Game.new(seed)
   for (distance, score) in [(4, 100), (6, 250), (8, 450), (10, 700)] {
@@ -130,4 +135,16 @@ test "practice scores nothing, and the first round starts from home" (moves: Lis
   expect game.round.phase is :practice and game.score() == 0
   game.start_round()
   expect game.round.number == 1 and game.round.walker.pose.room.is_home() and game.round.steps == 0
+}
+
+test "with a seed, round 2 is in the same maze whether or not round 1 was given up first" {
+  var winner = Game.new(7), quitter = Game.new(7)
+  quitter.start_search()
+  quitter.round.give_up()
+  winner.win_round()
+  quitter.win_round()
+  winner.start_round()
+  quitter.start_round()
+  expect winner.round.number == 2 and quitter.round.number == 2
+  expect winner.round.walker.maze == quitter.round.walker.maze
 }
