@@ -148,3 +148,30 @@ test "with a seed, round 2 is in the same maze whether or not round 1 was given 
   expect winner.round.number == 2 and quitter.round.number == 2
   expect winner.round.walker.maze == quitter.round.walker.maze
 }
+
+type GiveUps = Int where 0 <= it <= 2
+
+// Plays a game, and returns each try as it began, by its round and how many tries came before it.
+fn tries_in(seed: u64, give_ups: [GiveUps]) -> Map<(Int, Int), Round> {
+  var game = Game.new(seed), tries = Map<(Int, Int), Round>()
+  for count in give_ups {
+    for earlier in 0..=count {
+      game.start_search()
+      tries[(game.round.number, earlier)] = game.round
+      if earlier < count { game.round.give_up() } else { game.round.walk_home() }
+    }
+  }
+
+  tries
+}
+
+test "a seed fixes the maze and the start of each try at a round, however earlier rounds went" (
+  seed: u64,
+  ones: [GiveUps; 4],
+  others: [GiveUps; 4],
+) {
+  one = tries_in(seed, ones)
+  for key, round in tries_in(seed, others) {
+    if one.get(key) is some(same) { expect round == same }
+  }
+}
