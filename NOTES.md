@@ -22,6 +22,7 @@
 - Toward the rim, first the doors' dots and then the walls are left out. Walls are whole until the last two columns.
 - If there's no room for a disk of 14 by 7 cells, a notice takes its place. The keys still work.
 - Round 1 is in the practice maze. Every round starts at home with no chalk.
+- With `--seed`, each try at a round has the same maze and the same walk out, however earlier rounds went.
 - Practice has no hints, and earns nothing.
 - While the guide leads, the keys for moving, chalk and hints do nothing.
 - Turning and walking into a wall cost nothing.

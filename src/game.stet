@@ -190,12 +190,16 @@ pub fn Round.toggle_chalk(edit self) {
   @chalk.toggle(@walker.pose.room)
 }
 
-pub type Game { pub round: Round, earlier_points: Size = 0, rng: Rng }
+// `rng` serves the tries at the current round.
+pub type Game { pub round: Round, earlier_points: Size = 0, seed: u64, rng: Rng }
+
+// Each round has its own random numbers, so that its mazes don't depend on how earlier rounds went.
+fn rng_for_round(seed: u64, number: Size) -> Rng { random.stream(seed, number - 1) }
 
 pub fn Game.new(seed: u64) -> Game {
-  var rng = random.new(seed)
+  var rng = rng_for_round(seed, 1)
   walker = Walker.new(Maze { seed: rng.next() }, 0)
-  Game { round: Round { number: 1, phase: :practice, walker }, rng }
+  Game { round: Round { number: 1, phase: :practice, walker }, seed, rng }
 }
 
 pub fn Game.score(self) -> Size { @earlier_points + @round.points() }
@@ -218,6 +222,7 @@ pub fn Game.start_round(edit self) {
 
   @earlier_points = @score()
   number = if @round.phase is :found { @round.number + 1 } else { @round.number }
+  if number != @round.number { @rng = rng_for_round(@seed, number) }
   maze = if @round.phase is :practice { @round.walker.maze } else { Maze { seed: @rng.next() } }
   @round = Round.new(number, maze, edit @rng)
 }
