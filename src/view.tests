@@ -347,3 +347,11 @@ test "a terminal that's too short for the maze says so, and the maze comes back 
   _ = player.press("w")
   expect player.sees(cell => cell.glyph == '⌂') == 2
 }
+
+test "a very long way home earns 1 point, and not 1 points" {
+  var player = Player.new((70, 12))
+  player.start_search()
+  _ = player.press("sw".repeat(100))
+  player.walk_home()
+  expect player.screen().contains("Home in 204 steps! You earn 1 point.")
+}
