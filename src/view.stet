@@ -165,7 +165,7 @@ fn event_text(app: App) -> Text? {
     (:practice | :searching, _) if round.chalk.mark_in(round.walker.pose.room) is some(mark) =>
       "Your chalk mark {mark.letter()} is here."
     (:practice, _) => "Five rooms meet at each pillar. Try circling one! The gold room is home."
-    (:found, _) => "Home in {round.steps} steps! You earn {round.points()} points."
+    (:found, _) => "Home in {round.steps} steps! You earn {round.points().with_noun("point")}."
     (:lost, _) => "The guide has led you home."
     (:searching, some(:guide_moved(_))) => "The guide has left you."
     (_, some(:guide_moved(move))) => "The guide {move_text(move)}."
