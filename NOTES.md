@@ -3,7 +3,7 @@
 ## Open questions about the spec
 - Does the maze end? The spec says "however long I've wandered", so here it has no edge.
 - Are hints limited? The spec says that one is "spent", so each round has a few. A player who has none left can give up, and is then led home.
-- What is "farther out"? Here it's the length of the shortest route home, walls included. As the crow flies, about one round in ten then starts nearer than the one before, as round 2 does with `--seed 11`. The alternative is to start each round in a farther ring of rooms as well.
+- What is "farther out"? Here it's the length of the shortest route home, walls included. About one round in ten then starts in a ring of rooms that's nearer home than the last round's, as round 2 does with `--seed 11`. The alternative is to start each round in a farther ring as well.
 - Should capital letters work as keys? Here they don't, so with Caps Lock on, even `q` does nothing.
 - Should chalk at home hide its ⌂? Here the letter replaces it, which can happen only in practice. The alternative is to show both.
 - How narrow a terminal should be playable? At 40 columns the count of hints is cut off with an ellipsis, and at 30 so are par and some messages. The alternative is to give the words more rows, and the disk fewer.
