@@ -1,9 +1,6 @@
 # Notes
 
 ## Open questions about the spec
-- Does the maze end? The spec says "however long I've wandered", so here it has no edge.
-- Are hints limited? The spec says that one is "spent", so each round has a few. A player who has none left can give up, and is then led home.
-- What is "farther out"? Here it's the length of the shortest route home, walls included. About one round in ten then starts in a ring of rooms that's nearer home than the last round's, as round 2 does with `--seed 11`. The alternative is to start each round in a farther ring as well.
 - Should capital letters work as keys? Here they don't, so with Caps Lock on, even `q` does nothing.
 - Should chalk at home hide its ⌂? Here the letter replaces it, which can happen only in practice. The alternative is to show both.
 - How narrow a terminal should be playable? At 40 columns the count of hints is cut off with an ellipsis, and at 30 so are par and some messages. The alternative is to give the words more rows, and the disk fewer.
@@ -14,10 +11,12 @@
 3. A wall is a wall from both sides, and nobody walks through one.
 4. I can always get home.
 5. A hint points through a door that begins a shortest route home, taking walls into account.
-6. Each time I get home, the next round starts farther out.
+6. Each time I get home, the next round starts farther out. That means a longer shortest route home, walls included, even when the start is in a nearer ring.
 7. The disk shows the maze as it really is around me, with my room in the middle and ahead at the top.
 
 ## Other rules that a player would notice
+- The maze has no edge.
+- Hints are limited. A player can give up a search, with or without hints left, and is then led home.
 - Home has four doors, and its four pillars can always be circled.
 - One straight corridor leads out from home forever, and practice starts facing along it.
 - Corridors tend to curve around home, and the maze has loops as well as dead ends.
