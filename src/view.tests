@@ -355,3 +355,65 @@ test "a very long way home earns 1 point, and not 1 points" {
   player.walk_home()
   expect player.screen().contains("Home in 204 steps! You earn 1 point.")
 }
+
+// Only the disk is drawn in colors of its own. The words use the terminal's.
+fn is_disk(cell: Cell) -> Bool { cell.style.color is :rgb(_, _, _) }
+
+data Bounds { left: Int, top: Int, right: Int, bottom: Int }
+
+// Returns none if there's no disk.
+fn disk_bounds(frame: tui.Frame) -> Bounds? {
+  cells = cells_in(frame).filter(is_disk)
+  (columns, rows) = (cells.map(cell => cell.column), cells.map(cell => cell.row))
+  Bounds {
+    left: try columns.min(),
+    top: try rows.min(),
+    right: try columns.max(),
+    bottom: try rows.max(),
+  }
+}
+
+// Returns all that can be read outside the disk, with one space between words.
+fn words_in(frame: tui.Frame) -> Text {
+  var text = ""
+  for cell in cells_in(frame) {
+    if cell.column == 0 { text.push(' ') }
+    if not is_disk(cell) { text.push_char(cell.glyph) }
+  }
+
+  text.words().list().join(" ")
+}
+
+const enlarge = "Enlarge the window to see the maze."
+const brief_keys: List<Text> = ["↑↓ step", "←→ turn", "c chalk", "h hint", "g give up", "q quit"]
+
+test "at 40 by 24, the whole status and a hint can be read, and the disk stays put" {
+  var player = Player.new((40, 24), 7)
+  _ = player.press("\r")
+  bounds = disk_bounds(player.frame()) else panic("there's no disk")
+  player.start_search()
+  screen = player.press("h")
+  for count in ["Round 1", "Score 0", "Steps 0", "Par 4", "Hints 2"] {
+    expect screen.contains(count)
+  }
+
+  expect words_in(player.frame()).contains("Take the door behind you. Home is 4 steps away.")
+  expect not screen.contains("…") and disk_bounds(player.frame()) == bounds
+}
+
+test "at 30 by 16, the first screen has the disk and all of its words" {
+  var player = Player.new((30, 16), 7)
+  expect disk_bounds(player.frame()) is not none
+  expect words_in(player.frame())
+    == "Practice Five rooms meet at each pillar. Try circling one! The gold room is home. "
+      + "Press Enter to be led away. {brief_keys.join(" ")}"
+}
+
+test "at 30 by 12 and 20 by 24, the whole notice takes the disk's place, and keys still work" {
+  var player = Player.new(each((30, 12), (20, 24)), 7)
+  expect disk_bounds(player.frame()) is none and words_in(player.frame()).contains(enlarge)
+  _ = player.press("w")
+  player.session.resize((80, 24))
+  expect player.sees(is_home) == 2
+  expect player.app.game.round.walker.maze.steps_home(player.pose().room) == 1
+}
