@@ -417,3 +417,180 @@ test "at 30 by 12 and 20 by 24, the whole notice takes the disk's place, and key
   expect player.sees(is_home) == 2
   expect player.app.game.round.walker.maze.steps_home(player.pose().room) == 1
 }
+
+// These play without a screen, which is quick enough to reach a late round.
+fn App.start_search(edit self) {
+  @act(:carry_on)
+  while @game.round.phase is :led_out { @follow_guide() }
+}
+
+fn App.face_home(edit self) {
+  side = @game.round.walker.maze.hint(@game.round.walker.pose.room)
+  while @game.round.walker.pose.facing != side { @act(:move(:turn_right)) }
+}
+
+fn App.step_toward_home(edit self) {
+  @face_home()
+  @act(:move(:forward))
+}
+
+fn App.walk_home(edit self) {
+  while @game.round.phase is :searching { @step_toward_home() }
+}
+
+fn App.after(take self, actions: [Action]) -> App {
+  var app = self
+  for action in actions { app.act(action) }
+  app
+}
+
+// Returns a moment for each thing that practice can say.
+fn moments_of_practice() -> List<App> {
+  start = App.new(7)
+  bumped = start.after([:move(:turn_right), :move(:forward), :move(:forward)])
+  expect bumped.news == :bumped
+  [start, start.after([:chalk]), bumped]
+}
+
+// Returns moments of a round that have its shortest and longest words, with up to 1,000 steps
+// wasted.
+fn moments_of_round(number: Size) -> List<App> {
+  var app = App.new(7)
+  for _ in 1..number {
+    app.start_search()
+    app.walk_home()
+  }
+
+  var moments: List<App> = [app.after([:carry_on])]
+  app.start_search()
+  var winner = app, loser = app.after([:give_up])
+  winner.walk_home()
+  loser.follow_guide()
+  moments += [app, winner, loser]
+  while loser.game.round.is_guides_turn() { loser.follow_guide() }
+  moments.push(loser)
+
+  app.face_home()
+  for _ in 0..500 { app = app.after([:move(:forward), :move(:backward)]) }
+  app = app.after([:chalk, :hint])
+  for _ in 0..4 {
+    app.act(:move(:turn_right))
+    moments.push(app)
+  }
+
+  while app.news != :out_of_hints {
+    app.step_toward_home()
+    app.act(:hint)
+  }
+
+  moments.push(app)
+  app.walk_home()
+  moments + [app]
+}
+
+// Round 0 stands for practice.
+fn moments_of(round: Size) -> List<App> {
+  if round == 0 { moments_of_practice() } else { moments_of_round(round) }
+}
+
+fn frame_of(app: App, columns: Int, rows: Int) -> tui.Frame {
+  var player = Player { app, session: ui.Session.new((columns, rows)) }
+  player.frame()
+}
+
+const panel_keys: List<Text> = [
+  "↑ w step forward",
+  "↓ s step back",
+  "← → a d turn",
+  "c Space chalk, or rub out",
+  "h spend a hint",
+  "g give up",
+  "q quit",
+]
+
+// Expects every word, with no row ending between a number and its name or a key and its job.
+fn expect_all_words(app: App, frame: tui.Frame) {
+  round = app.game.round
+  counts: List<Text> = if round.phase is :practice {
+    ["Practice"]
+  } else {
+    [
+      "Round {round.number}",
+      "Score {app.game.score()}",
+      "Steps {round.steps}",
+      "Par {2 + 2 * round.number}",
+      "Hints {round.hints_left()}",
+    ]
+  }
+
+  words = words_in(frame)
+  in_panel = words.strip_prefix("CURVED SPACE MAZE ")
+  keys = if in_panel is none { brief_keys } else { panel_keys }
+  expect (in_panel else words) == (counts + message(app) + keys).join(" ")
+  rows = frame.text().lines().map(line => line.words().list().join(" "))
+  for phrase in counts + keys { expect rows.any(row => row.contains(phrase)) }
+}
+
+// Expects a window to have one disk throughout a round and all the words, or else the notice.
+fn expect_readable(moments: [App], columns: Int, rows: Int) {
+  bounds = disk_bounds(frame_of(moments[0], columns, rows))
+  if columns < 30 { expect bounds is none } else if rows >= 16 { expect bounds is not none }
+  for app in moments {
+    frame = frame_of(app, columns, rows)
+    expect disk_bounds(frame) == bounds
+    if bounds is none {
+      expect words_in(frame).contains(enlarge)
+    } else {
+      expect_all_words(app, frame)
+    }
+  }
+}
+
+test "16 rows hold the disk and all the words at every width, from practice to round 50" {
+  moments = moments_of(each(0, 1, 50))
+  for columns in 29..=80 { expect_readable(moments, columns, 16) }
+}
+
+test "30 columns show all the words whenever they show the disk, and so does the smallest panel" {
+  moments = moments_of(each(0, 1, 50))
+  for rows in 2..=18 { expect_readable(moments, 30, rows) }
+  expect_readable(moments, 67, 18)
+}
+
+type Columns = Int where 20 <= it <= 100
+type Rows = Int where 2 <= it <= 30
+type EarlyRound = Int where 0 <= it <= 12
+
+test "any window shows a disk that stays put and all the words, or else the notice" (
+  columns: Columns,
+  rows: Rows,
+  round: EarlyRound,
+) {
+  expect_readable(moments_of(round), columns, rows)
+}
+
+test "the notice gets its room before any other words do" {
+  (columns, notice_rows) = each((1, 29), (7, 5), (12, 3), (20, 2), (34, 2), (35, 1), (80, 1))
+  for app in [App.new(7), App.new(7).after([:carry_on])] {
+    for rows in 1..=notice_rows + 10 {
+      letters = words_in(frame_of(app, columns, rows)).replace(" ", "")
+      wanted = enlarge.replace(" ", "")
+      if rows >= notice_rows {
+        expect letters.contains(wanted)
+      } else {
+        expect not letters.is_empty() and wanted.starts_with(letters)
+      }
+    }
+  }
+}
+
+test "from 80 columns, the words are in a panel, or else take one row above the disk and four below" {
+  (columns, rows, bounds) = each(
+    (80, 24, Bounds { left: 0, top: 0, right: 47, bottom: 23 }),
+    (120, 18, Bounds { left: 18, top: 0, right: 53, bottom: 17 }),
+    (80, 12, Bounds { left: 33, top: 1, right: 46, bottom: 7 }),
+    (80, 30, Bounds { left: 15, top: 1, right: 64, bottom: 25 }),
+  )
+
+  for app in moments_of(each(0, 12)) { expect disk_bounds(frame_of(app, columns, rows)) == bounds }
+}
