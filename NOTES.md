@@ -3,7 +3,6 @@
 ## Open questions about the spec
 - Should capital letters work as keys? Here they don't, so with Caps Lock on, even `q` does nothing.
 - Should chalk at home hide its ⌂? Here the letter replaces it, which can happen only in practice. The alternative is to show both.
-- How narrow a terminal should be playable? At 40 columns the count of hints is cut off with an ellipsis, and at 30 so are par and some messages. The alternative is to give the words more rows, and the disk fewer.
 
 ## Rules that must always hold
 1. Five rooms meet at every corner. Circling a pillar takes me five steps and five turns, never four.
@@ -13,6 +12,7 @@
 5. A hint points through a door that begins a shortest route home, taking walls into account.
 6. Each time I get home, the next round starts farther out. That means a longer shortest route home, walls included, even when the start is in a nearer ring.
 7. The disk shows the maze as it really is around me, with my room in the middle and ahead at the top.
+8. Whenever I can see the maze, I can read all of the words that go with it.
 
 ## Other rules that a player would notice
 - The maze has no edge.
@@ -22,7 +22,9 @@
 - Corridors tend to curve around home, and the maze has loops as well as dead ends.
 - A room keeps its color, and has a different one from its neighbors if the terminal has 256 colors.
 - Toward the rim, first the doors' dots and then the walls are left out. Walls are whole until the last two columns.
-- If there's no room for a disk of 14 by 7 cells, a notice takes its place. The keys still work.
+- Below 30 columns, or if the words leave no room for a disk of 14 by 7 cells, a notice takes the disk's place. It wraps, and gets its rows first. The status, the message and the keys get what's left, in that order. The keys still work.
+- A number stays on the same row as its name, and a key on the same row as what it does.
+- Within a round, the disk keeps its place and size. For that, the message always has at least three rows, and the status has rows for the round's best score and 9,999,999 steps. A longer count is shown whole, and may take a row from the disk.
 - Round 1 is in the practice maze. Every round starts at home with no chalk.
 - With `--seed`, each try at a round has the same maze and the same walk out, however earlier rounds went.
 - Practice has no hints, and earns nothing.

@@ -245,17 +245,12 @@ fn offer_cell(edit cells: Map<Label, LabelCell>, column: Size, row: Size, pixels
 }
 
 // A smaller disk can't show the player, a hint and the walls of the middle room.
-const smallest_radius = 7.0
-const too_small_notice = "Enlarge the window to see the maze."
+pub const fewest_rows = 7
 
-// Draws the largest disk that fits in the middle of the frame, or says that it's too small.
+// Draws the largest disk that fits in the middle of the frame, or nothing if that's too small.
 pub fn draw(edit frame: Frame, scene: Scene) {
   lens = Lens.new(frame.columns, frame.rows)
-  if lens.radius < smallest_radius {
-    column = max(frame.columns - too_small_notice.size, 0) / 2
-    frame.put(column, frame.rows / 2, too_small_notice, Style {})
-    return
-  }
+  if lens.radius < F64(fewest_rows) { return }
 
   var painter = Painter { scene, sight: Sight.new(scene.maze, scene.pose) }
   var label_cells = Map<Label, LabelCell>()

@@ -17,7 +17,7 @@ pub type Phase =
 // Returns the length of the shortest route home from where a round's search begins.
 pub fn start_distance(round: Size) -> Size { 2 + 2 * round }
 
-fn hint_allowance(round: Size) -> Size { 2 + round }
+pub fn hint_allowance(round: Size) -> Size { 2 + round }
 
 const points_per_step = 25
 
@@ -203,6 +203,13 @@ pub fn Game.new(seed: u64) -> Game {
 }
 
 pub fn Game.score(self) -> Size { @earlier_points + @round.points() }
+
+// Returns what the score would be if this round earned all of its points.
+pub fn Game.best_score(self) -> Size {
+  claim @score() <= result
+
+  @earlier_points + points_per_step * start_distance(@round.number)
+}
 
 pub fn Game.can_start_round(self) -> Bool { @round.phase is not :led_out | :searching }
 

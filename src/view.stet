@@ -3,7 +3,8 @@ import extra/term_ui as ui
 import extra/tui { Key, Run, Style }
 import ./app { Action, App }
 import ./disk { Scene }
-import ./game { Phase, start_distance }
+import ./game { Phase, Round, hint_allowance, start_distance }
+import ./lines { Line }
 import ./tiling { Side }
 import ./walker { Move }
 
@@ -11,6 +12,17 @@ const guide_pace = 800ms
 const frame_time = 25ms
 const panel_width = 30
 const panel_height = 18
+
+// In this many columns, any message of a round fits in this many rows.
+const fewest_columns = 30
+const round_message_rows = 3
+
+// The status has room kept for this many steps, which is days of holding a key down. A longer count
+// is still shown whole, but may take a row from the disk.
+const planned_steps = 9_999_999
+
+const too_small_notice = "Enlarge the window to see the maze."
+const welcome = "Five rooms meet at each pillar. Try circling one! The gold room is home."
 
 const bindings: List<(Key, Action)> = [
   (:up, :move(:forward)),
@@ -54,7 +66,7 @@ const key_style = Style { color: :cyan, bold: true }
 pub fn show(edit app: App) {
   ui.with_size((columns, rows) => {
     has_room_beside = columns > 2 * rows + panel_width and rows >= panel_height
-    if has_room_beside { wide_layout(app, rows) } else { narrow_layout(app) }
+    if has_room_beside { wide_layout(app, rows) } else { narrow_layout(app, columns, rows) }
   })
 
   for (key, action) in bindings {
@@ -79,7 +91,7 @@ fn wide_layout(app: App, rows: Size) {
     ui.column(width: :fixed(panel_width), gap: 1, () => {
       ui.column(() => {
         ui.label("CURVED SPACE MAZE", style: heading)
-        for line in status(app) { ui.label(line) }
+        for pair in status(app).chunks(2) { ui.label(pair.join("  ")) }
       })
 
       ui.column(height: :fill, () => ui.text(message(app).join("\n\n")))
@@ -92,15 +104,43 @@ fn wide_layout(app: App, rows: Size) {
   })
 }
 
-// The words have a fixed height, so that the disk doesn't move when they change.
-fn narrow_layout(app: App) {
-  ui.label(status(app).join("  "), style: heading, align: :center)
-  maze_disk(app, :fill)
-  ui.column(height: :fixed(3), () => ui.text(message(app).join(" "), align: :center))
-  ui.styled_text(
-    brief_key_help.flat_map(((keys, job)) => key_runs(keys, " {job} ")),
-    align: :center,
-  )
+// The words are above and below the disk. They keep as many rows as they can need in this round, so
+// that the disk doesn't move when they change.
+fn narrow_layout(app: App, columns: Size, rows: Size) {
+  status_now = status_lines(status(app), columns)
+  message_now = lines.wrapped(message(app).join(" "), columns)
+  key_phrases = brief_key_help.map(((keys, job)) => key_runs(keys, " {job}"))
+  key_lines = lines.packed(key_phrases, Run { text: " " }, columns)
+  above = lines.padded(status_now, status_lines(longest_status(app), columns).size)
+  below = lines.padded(message_now, most_message_rows(app, columns)) + key_lines
+  spare_rows = rows - above.size - below.size
+  notice = lines.wrapped(too_small_notice, columns)
+  if spare_rows < notice.size {
+    // The notice gets its rows first, and the other words get what's left, from the top down.
+    top = status_now.first_items(max(rows - notice.size, 0))
+    show_lines((top + notice + message_now + key_lines).first_items(rows))
+    return
+  }
+
+  has_disk = columns >= fewest_columns and spare_rows >= disk.fewest_rows
+  show_lines(above)
+  if has_disk { maze_disk(app, :fill) } else { show_lines(lines.centered(notice, spare_rows)) }
+  show_lines(below)
+}
+
+fn show_lines(shown: [Line]) {
+  for line in shown { ui.styled_text(line, wraps: false, align: :center) }
+}
+
+fn status_lines(phrases: [Text], columns: Size) -> List<Line> {
+  runs: List<Line> = phrases.map(text => [Run { text, style: heading }])
+  lines.packed(runs, Run { text: "  ", style: heading }, columns)
+}
+
+// Only the message that opens practice can be longer than a round's.
+fn most_message_rows(app: App, columns: Size) -> Size {
+  if app.game.round.phase is not :practice { return round_message_rows }
+  max(round_message_rows, lines.wrapped("{welcome} {task_text(:practice)}", columns).size)
 }
 
 fn key_runs(keys: Str, job: Str) -> List<Run> {
@@ -120,12 +160,20 @@ fn maze_disk(app: App, width: ui.Length) {
 
 fn status(app: App) -> List<Text> {
   round = app.game.round
+  status_with(round, score: app.game.score(), steps: round.steps, hints: round.hints_left())
+}
+
+// Returns the status with each number at its largest for this round.
+fn longest_status(app: App) -> List<Text> {
+  round = app.game.round
+  hints = hint_allowance(round.number)
+  status_with(round, score: app.game.best_score(), steps: planned_steps, hints: hints)
+}
+
+fn status_with(round: Round, score: Size, steps: Size, hints: Size) -> List<Text> {
   if round.phase is :practice { return ["Practice"] }
-  [
-    "Round {round.number}  Score {app.game.score()}",
-    "Steps {round.steps}  Par {start_distance(round.number)}",
-    "Hints {round.hints_left()}",
-  ]
+  par = start_distance(round.number)
+  ["Round {round.number}", "Score {score}", "Steps {steps}", "Par {par}", "Hints {hints}"]
 }
 
 table move_text(move: Move) -> Str {
@@ -164,7 +212,7 @@ fn event_text(app: App) -> Text? {
     (_, some(:out_of_hints)) => "You have no hints left."
     (:practice | :searching, _) if round.chalk.mark_in(round.walker.pose.room) is some(mark) =>
       "Your chalk mark {mark.letter()} is here."
-    (:practice, _) => "Five rooms meet at each pillar. Try circling one! The gold room is home."
+    (:practice, _) => welcome
     (:found, _) => "Home in {round.steps} steps! You earn {round.points().with_noun("point")}."
     (:lost, _) => "The guide has led you home."
     (:searching, some(:guide_moved(_))) => "The guide has left you."

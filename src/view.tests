@@ -570,7 +570,7 @@ test "any window shows a disk that stays put and all the words, or else the noti
 }
 
 test "the notice gets its room before any other words do" {
-  (columns, notice_rows) = each((1, 29), (7, 5), (12, 3), (20, 2), (34, 2), (35, 1), (80, 1))
+  (columns, notice_rows) = each((1, 29), (7, 6), (12, 4), (20, 2), (34, 2), (35, 1), (80, 1))
   for app in [App.new(7), App.new(7).after([:carry_on])] {
     for rows in 1..=notice_rows + 10 {
       letters = words_in(frame_of(app, columns, rows)).replace(" ", "")
