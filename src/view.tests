@@ -594,3 +594,21 @@ test "from 80 columns, the words are in a panel, or else take one row above the 
 
   for app in moments_of(each(0, 12)) { expect disk_bounds(frame_of(app, columns, rows)) == bounds }
 }
+
+test "with Caps Lock on, a player can move, take a hint, chalk, give up and quit" {
+  var small = Player.new(seed: 7), player = Player.new(seed: 7)
+  first = player.screen()
+  expect player.press("W") == small.press("w") and player.pose() == small.pose()
+  _ = player.press("D" + "WD".repeat(4))
+  player.finish_glide()
+  expect player.screen() == first
+
+  player.start_search()
+  expect player.press("H").contains("Hints 2")
+  expect player.press("C").contains("Your chalk mark A is here.")
+  _ = player.press("G")
+  while player.app.game.round.is_guides_turn() { _ = player.wait(guide_pace) }
+  expect player.screen().contains("The guide has led you home.")
+  _ = player.press("Q")
+  expect player.session.has_quit()
+}
