@@ -612,3 +612,20 @@ test "with Caps Lock on, a player can move, take a hint, chalk, give up and quit
   _ = player.press("Q")
   expect player.session.has_quit()
 }
+
+// Returns the round and the screen that a key leaves, and whether it quit.
+fn outcome(app: App, key: Char) -> (Round, Text, Bool) {
+  var player = Player { app, session: ui.Session.new((30, 16)) }
+  screen = player.press("{key}")
+  (player.app.game.round, screen, player.session.has_quit())
+}
+
+test "each capital does just what its small letter does, in every phase of the game" {
+  moments = moments_of(0) + moments_of(1)
+  expect Phase.all.all(phase => moments.any(app => app.game.round.phase == phase))
+  for capital in "ABCDEFGHIJKLMNOPQRSTUVWXYZ".chars {
+    for app in moments {
+      expect outcome(app, capital) == outcome(app, capital.lower_ascii())
+    }
+  }
+}
