@@ -1,7 +1,6 @@
 # Notes
 
 ## Open questions about the spec
-- Should capital letters work as keys? Here they don't, so with Caps Lock on, even `q` does nothing.
 - Should chalk at home hide its ⌂? Here the letter replaces it, which can happen only in practice. The alternative is to show both.
 
 ## Rules that must always hold
@@ -13,6 +12,7 @@
 6. Each time I get home, the next round starts farther out. That means a longer shortest route home, walls included, even when the start is in a nearer ring.
 7. The disk shows the maze as it really is around me, with my room in the middle and ahead at the top.
 8. Whenever I can see the maze, I can read all of the words that go with it.
+9. Caps Lock never changes what a key does.
 
 ## Other rules that a player would notice
 - The maze has no edge.

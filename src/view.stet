@@ -1,4 +1,5 @@
 // What the screen shows, and what each key does.
+import unicode
 import extra/term_ui as ui
 import extra/tui { Key, Run, Style }
 import ./app { Action, App }
@@ -70,16 +71,21 @@ pub fn show(edit app: App) {
   })
 
   for (key, action) in bindings {
-    if ui.is_pressed(key) { app.act(action) }
+    if is_pressed_in_any_case(key) { app.act(action) }
   }
 
-  if ui.is_pressed(:char('q')) { ui.quit() }
+  if is_pressed_in_any_case(:char('q')) { ui.quit() }
   if app.lag() is not none and ui.every("glide", frame_time) { app.next_frame() }
 
   // The timer is named after the phase, so that each of the guide's walks begins with a full pause.
   if app.game.round.is_guides_turn() and ui.every(app.game.round.phase.name, guide_pace) {
     app.follow_guide()
   }
+}
+
+// With Caps Lock on, a letter arrives as its capital.
+fn is_pressed_in_any_case(key: Key) -> Bool {
+  ui.is_pressed(key) or (key is :char(small) and ui.is_pressed(:char(unicode.upper_char(small))))
 }
 
 // The disk has the screen's whole height, and the words are beside it.
