@@ -2,6 +2,8 @@
 import sockets { FakeSignals }
 import system { FakeEnv, FakeLog, FakeStdin, FakeStdout }
 import unix { FakeTerminal }
+import extra/tui
+import ./cells { cells_in }
 
 with Env = FakeEnv.new(),
   Log = FakeLog.new(),
@@ -61,4 +63,22 @@ test "the terminal is put back after SIGTERM" {
 test "it says so if there's no terminal" {
   Terminal.attached = false
   expect main() == 1 and Log.lines.any(line => line.contains("can't use the terminal"))
+}
+
+test "chalk at home leaves its ⌂ showing, with colors and without" {
+  run_as_written()
+  has_colors = each(true, false)
+  Env.vars["TERM"] = "xterm-256color"
+  if not has_colors { Env.vars["NO_COLOR"] = "1" }
+  Env.arguments = ["--seed", "7"]
+  Stdin.after(1s, each("c", "cw"))
+  Stdin.after(2s, "q")
+  expect main() == 0
+
+  // This plays the output as far as where the program gives the screen back.
+  var pane = tui.Pane.new(80, 24, 0)
+  _ = pane.push(Stdout.out.cut_bytes("\x1b[?1049l").0)
+  disk = cells_in(pane.frame(0)).filter(cell => cell.column < 48)
+  expect disk.any(cell => cell.style != tui.Style {}) == has_colors
+  for glyph in "⌂A".chars { expect disk.count(cell => cell.glyph == glyph) == 1 }
 }

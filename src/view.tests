@@ -629,3 +629,35 @@ test "each capital does just what its small letter does, in every phase of the g
     }
   }
 }
+
+// Returns the cell of the disk that has `glyph` once the view is at rest, and expects only one.
+fn Player.only_cell(edit self, glyph: Char) -> Cell {
+  @finish_glide()
+  cells = cells_in(@frame()).filter(cell => is_disk(cell) and cell.glyph == glyph)
+  expect cells.size == 1
+  cells[0]
+}
+
+test "chalk at home shows beside the ⌂, in the middle room and in the room behind" {
+  var player = Player.new(seed: 7)
+  first = player.screen()
+  middle_room = Bounds { left: 18, top: 9, right: 29, bottom: 14 }
+  room_behind = Bounds { left: 20, top: 16, right: 27, bottom: 19 }
+  for (key, room) in [("c", middle_room), ("w", room_behind)] {
+    _ = player.press(key)
+    for glyph in "⌂A".chars {
+      cell = player.only_cell(glyph)
+      expect room.left <= cell.column <= room.right and room.top <= cell.row <= room.bottom
+    }
+  }
+
+  _ = player.press("sc")
+  player.finish_glide()
+  expect player.screen() == first
+}
+
+test "three steps out, the ⌂ is on the bottom row whether or not home is chalked" {
+  var player = Player.new(seed: 7)
+  _ = player.press(each("www", "cwww"))
+  expect player.only_cell('⌂').row == 23
+}
