@@ -367,3 +367,80 @@ test "a disk of any size shows the player, their room's walls and doors, and a h
     }
   }
 }
+
+// Returns the pose after turning and stepping from home, walls or not.
+fn pose_after(turns: [Side]) -> Pose {
+  var pose = Pose { room: Room.home(), facing: 0 }
+  for turn in turns { pose = pose.turned(turn).stepped() }
+  pose
+}
+
+fn chalk_in(rooms: [Room]) -> Chalk {
+  var chalk = Chalk.new()
+  for room in rooms { chalk.toggle(room) }
+  chalk
+}
+
+// Returns how many pixels of home there are in each cell that has any.
+fn pixels_of_home(scene: Scene, columns: Size, rows: Size) -> Map<(Int, Int), Int> {
+  lens = Lens.new(columns, rows)
+  var sight = Sight.new(scene.maze, scene.pose), counts = Map<(Int, Int), Int>()
+  for row in 0..rows {
+    for column in 0..columns {
+      for quadrant in 0..4 {
+        point = lens.point(column, row, quadrant) else continue
+        (index, _) = sight.locate(scene.caught_up(point))
+        if sight.rooms[index].pose.room.is_home() { counts.increment((column, row)) }
+      }
+    }
+  }
+
+  counts
+}
+
+// Chalks the rooms around home, and then home too, and checks what each does to the picture.
+fn expect_chalk_to_spare_home(scene: Scene, columns: Size) {
+  rows = columns.ceil_div(2)
+  around = rooms_near(pose_after([]))[1..].map(((_, near)) => near.room)
+  bare = picture(scene, columns, rows)
+  before = picture(Scene { ..scene, chalk: chalk_in(around) }, columns, rows)
+  after = picture(Scene { ..scene, chalk: chalk_in(around + [Room.home()]) }, columns, rows)
+  expect places_of(before, '⌂') == places_of(bare, '⌂')
+  expect places_of(after, '⌂') == places_of(bare, '⌂')
+
+  // Home's letter is all that's new. It shows just if a bare cell is at least half inside home.
+  letter = Mark { number: around.size }.letter()
+  free = pixels_of_home(scene, columns, rows)
+    .filter(((column, row), pixels) => pixels >= 2 and before[row][column] is ' ' | '·')
+  places = places_of(after, letter)
+  expect places.size == min(free.size, 1) and places.all(place => free.has(place))
+  var expected = copy before
+  for (column, row) in places { expected[row][column] = letter }
+  expect after == expected
+}
+
+// Near the rim, one cell can show parts of several rooms.
+test "chalk in home or beside it never hides the ⌂, two and three steps away" {
+  columns = each(14, 18, 30, 48)
+  walks: List<List<Side>> = [[0, 0], [0, 1], [0, 3], [0, 0, 0], [0, 0, 1], [0, 1, 0], [0, 1, 3]]
+  for turns in walks {
+    for turn in 0..4 {
+      pose = pose_after(turns).turned(turn)
+      expect_chalk_to_spare_home(Scene { maze: Maze { seed: 5 }, pose }, columns)
+    }
+  }
+}
+
+type ShortWalk = List<Side> where it.size <= 4
+
+test "chalk never hides the ⌂, and shows in home if it fits, at any size and throughout a glide" (
+  seed: u64,
+  walk: ShortWalk,
+  turn: Side,
+  columns: DiskWidth,
+  glide: (Move, Percent)?,
+) {
+  lag = glide.map(((move, percent)) => Lag { move, share: F64(percent) / 100.0 })
+  scene = Scene { maze: Maze { seed }, pose: pose_after(walk).turned(turn), lag }
+  expect_chalk_to_spare_home(scene, columns)
+}
