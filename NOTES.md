@@ -1,7 +1,7 @@
 # Notes
 
 ## Open questions about the spec
-- Should chalk at home hide its ⌂? Here the letter replaces it, which can happen only in practice. The alternative is to show both.
+None.
 
 ## Rules that must always hold
 1. Five rooms meet at every corner. Circling a pillar takes me five steps and five turns, never four.
@@ -13,6 +13,7 @@
 7. The disk shows the maze as it really is around me, with my room in the middle and ahead at the top.
 8. Whenever I can see the maze, I can read all of the words that go with it.
 9. Caps Lock never changes what a key does.
+10. Chalk never hides a ⌂ that I'd have seen without it.
 
 ## Other rules that a player would notice
 - The maze has no edge.
@@ -32,5 +33,6 @@
 - Turning and walking into a wall cost nothing.
 - A hint shows until I leave the room, and asking again before then is free. Unspent hints don't carry over.
 - Chalk is unlimited, with one mark to a room. Letters start again at A after Z.
+- Chalk at home leaves the ⌂ where it was. The letter goes in a bare cell that's at least half inside home, and is left out if there's none. Near the rim, another room's letter is left out if it falls on the ⌂.
 - A round that I give up earns nothing, and is played again at the same distance in a new maze. Enter skips the walk home.
 - Nothing is saved when I quit.

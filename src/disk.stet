@@ -115,7 +115,7 @@ fn Lens.grain(self, point: Point) -> F64 { (point.t + 1.0) / @scale }
 
 type Layer = ink | floor | doorway
 
-// A character that's written in the middle of a room.
+// A character that's written in the middle of a room. Home's is its ⌂, even when it's chalked.
 type Label = home | chalk(Mark)
 
 // `off_center` grows with the distance from the middle of the pixel's room.
@@ -132,7 +132,7 @@ fn is_on_hint(point: Point, direction: Side) -> Bool {
   if y < 0.62 { y > 0.33 and x.abs() < 0.065 } else { y < 1.1 - 1.7 * x.abs() }
 }
 
-data Floor { color: Rgb, label: Label? }
+data Floor { color: Rgb, label: Label?, is_chalked: Bool }
 
 fn Scene.floor(self, room: Room) -> Floor {
   color = if room.is_home() {
@@ -141,8 +141,9 @@ fn Scene.floor(self, room: Room) -> Floor {
     floor_colors[room.shade()][@maze.luck(room) >> 63]
   }
 
-  if @chalk.mark_in(room) is some(mark) { return Floor { color, label: :chalk(mark) } }
-  Floor { color, label: if room.is_home() { :home } else { none } }
+  mark = @chalk.mark_in(room)
+  label: Label? = if room.is_home() { :home } else { mark.map(made => Label.chalk(made)) }
+  Floor { color, label, is_chalked: mark is not none }
 }
 
 // Returns the sinh of the distance to the room's nearest wall. Beside a pillar, a point can be on a
@@ -158,7 +159,7 @@ fn gap_to_wall(seen: Seen, local: Point) -> F64 {
 
 // Returns what's at `local` in the room `seen`, before any fog.
 fn room_pixel(seen: Seen, floor: Floor, local: Point, grain: F64) -> Pixel {
-  is_chalked = floor.label is some(:chalk(_)) and local.t < chalk_radius.cosh()
+  is_chalked = floor.is_chalked and local.t < chalk_radius.cosh()
   color = if is_chalked { chalk_color } else { floor.color }
   ground = Pixel { layer: :floor, color, label: floor.label, off_center: local.t }
 
@@ -230,17 +231,50 @@ fn cell_of(pixels: [Pixel?; 4]) -> (Str, Style) {
   (quadrants[shape], Style { color: ink.color.color(), background })
 }
 
-// A cell where a label could go. Each goes in the one that's nearest the middle of its room.
-data LabelCell { column: Size, row: Size, off_center: F64, background: Rgb }
+// A cell where a label could go. `pixels` is how many of its four are in the label's room.
+data LabelCell { place: (Size, Size), pixels: Size, off_center: F64, background: Rgb }
 
-// Notes the cell if it's the best yet for a label. A label never covers any ink.
-fn offer_cell(edit cells: Map<Label, LabelCell>, column: Size, row: Size, pixels: [Pixel?; 4]) {
+// Notes the cell for the label of each room that it shows. A label never covers any ink.
+fn offer_cell(edit cells: Map<Label, List<LabelCell>>, place: (Size, Size), pixels: [Pixel?; 4]) {
   if pixels.any(pixel => pixel is none or pixel?.layer == :ink) { return }
   for maybe in pixels {
     pixel = maybe else continue
     label = pixel.label else continue
-    if cells.get(label) is some(best) and best.off_center <= pixel.off_center { continue }
-    cells[label] = LabelCell { column, row, off_center: pixel.off_center, background: pixel.color }
+    cells.get_or_insert(label, []).push(LabelCell {
+      place,
+      pixels: pixels.count(other => other?.label == label),
+      off_center: pixel.off_center,
+      background: pixel.color,
+    })
+  }
+}
+
+fn LabelCell.write(self, edit frame: Frame, glyph: Char) {
+  style = Style { color: fog_color.color(), background: @background.color() }
+  frame.put(@place.0, @place.1, "{glyph}", style)
+}
+
+// Each label goes in the cell that's nearest the middle of its room.
+fn write_labels(edit frame: Frame, offered: Map<Label, List<LabelCell>>, home_mark: Mark?) {
+  var taken = Set<(Size, Size)>()
+  for label, cells in offered {
+    :chalk(mark) = label else continue
+    middle = cells.min_by(cell => cell.off_center) else continue
+    middle.write(edit frame, mark.letter())
+    taken.add(middle.place)
+  }
+
+  // Near the rim, rooms can share a cell. The ⌂ comes after their letters, so that none hides it.
+  home_cells = offered.get(:home) else return
+  middle = home_cells.min_by(cell => cell.off_center) else return
+  middle.write(edit frame, '⌂')
+  taken.add(middle.place)
+
+  // In a cell that's less than half inside home, its letter would seem to be another room's.
+  mark = home_mark else return
+  free = home_cells.filter(cell => cell.pixels >= 2 and not taken.has(cell.place))
+  if free.min_by(cell => (-cell.pixels, cell.off_center)) is some(best) {
+    best.write(edit frame, mark.letter())
   }
 }
 
@@ -253,7 +287,7 @@ pub fn draw(edit frame: Frame, scene: Scene) {
   if lens.radius < F64(fewest_rows) { return }
 
   var painter = Painter { scene, sight: Sight.new(scene.maze, scene.pose) }
-  var label_cells = Map<Label, LabelCell>()
+  var label_cells = Map<Label, List<LabelCell>>()
   for row in 0..frame.rows {
     for column in 0..frame.columns {
       var pixels: [Pixel?; 4] = [none, none, none, none]
@@ -265,13 +299,9 @@ pub fn draw(edit frame: Frame, scene: Scene) {
       if pixels.all(pixel => pixel is none) { continue }
       (glyph, style) = cell_of(pixels)
       frame.put(column, row, glyph, style)
-      offer_cell(edit label_cells, column, row, pixels)
+      offer_cell(edit label_cells, (column, row), pixels)
     }
   }
 
-  for label, cell in label_cells {
-    glyph = if label is :chalk(mark) { mark.letter() } else { '⌂' }
-    style = Style { color: fog_color.color(), background: cell.background.color() }
-    frame.put(cell.column, cell.row, "{glyph}", style)
-  }
+  write_labels(edit frame, label_cells, scene.chalk.mark_in(Room.home()))
 }
