@@ -444,3 +444,30 @@ test "chalk never hides the ⌂, and shows in home if it fits, at any size and t
   scene = Scene { maze: Maze { seed }, pose: pose_after(walk).turned(turn), lag }
   expect_chalk_to_spare_home(scene, columns)
 }
+
+// Returns the pose from which turning and stepping ends at `end`.
+fn pose_before(turns: [Side], end: Pose) -> Pose {
+  var pose = copy end
+  for turn in reverse turns { pose = pose.turned(2).opposite().turned((4 - turn) % 4) }
+  pose
+}
+
+test "home and chalk three steps away are labeled where they lie, in every direction" {
+  maze = Maze { seed: 5 }
+  rows = each(24, 50)
+  turns: List<Side> = [each(0..4), each(0, 1, 3), each(0, 1, 3)]
+  targets = [(pose_after([]), '⌂', home_gold), (pose_after([0]).turned(2), 'A', chalk_cyan)]
+  for (end, glyph, color) in targets {
+    chalk = chalk_in(if glyph == 'A' { [end.room] } else { [] })
+    chart = Chart.new(Scene { maze, pose: pose_before(turns, end), chalk }, rows)
+    middle = chart.cell_at(turns, Complex { up: 0.0, right: 0.0 })
+    labels = chart.cells.values().filter(cell => cell.glyph == glyph)
+    expect labels.size == 1
+
+    // A room's middle can lie just on the line between two cells.
+    expect (labels[0].column - middle.column).abs() + (labels[0].row - middle.row).abs() <= 1
+
+    // On the smaller disk, fog has dimmed the colors by then.
+    if rows == 50 { expect labels[0].style.background == color }
+  }
+}

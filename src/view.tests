@@ -661,3 +661,15 @@ test "three steps out, the ⌂ is on the bottom row whether or not home is chalk
   _ = player.press(each("www", "cwww"))
   expect player.only_cell('⌂').row == 23
 }
+
+test "home and chalk show three steps straight behind" {
+  (size, place) = each(((80, 24), (23, 23)), ((160, 50), (59, 48)))
+  (keys, glyph, color) = each(("www", '⌂', home_gold), ("wcwww", 'A', chalk_cyan))
+  var player = Player.new(size, 7)
+  _ = player.press(keys)
+  cell = player.only_cell(glyph)
+  expect (cell.column, cell.row) == place
+
+  // On the smaller disk, fog has dimmed the colors by then.
+  if size == (160, 50) { expect cell.style.background == color }
+}
