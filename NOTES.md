@@ -1,7 +1,9 @@
 # Notes
 
 ## Open questions about the spec
-None.
+1. What if the save changes behind a running game? For now, if it's gone, it's made again, along with its folders. If it holds anything that this sitting didn't read or write, it's left alone, even after `--new`, and the screen says "Not saved".
+2. What if there's no home folder to save in? For now, that counts as a save that can't be written.
+3. What if the last try at saving fails after Ctrl-C or a signal? For now, the reason is printed as it is after `q`, and the status stays that of the interruption.
 
 ## Rules that must always hold
 1. Five rooms meet at every corner. Circling a pillar takes me five steps and five turns, never four.
@@ -14,6 +16,9 @@ None.
 8. Whenever I can see the maze, I can read all of the words that go with it.
 9. Caps Lock never changes what a key does.
 10. Chalk never hides a ⌂ that I'd have seen without it.
+11. Stopping and going on changes nothing. The same keys give the same walls, chalk, hints, scores and later mazes as in one unbroken sitting.
+12. My game is only ever replaced when I ask for `--new`, and a file that isn't a whole save is never overwritten.
+13. My best score never falls.
 
 ## Other rules that a player would notice
 - The maze has no edge.
@@ -25,7 +30,7 @@ None.
 - Toward the rim, first the doors' dots and then the walls are left out. Walls are whole until the last two columns.
 - Below 30 columns, or if the words leave no room for a disk of 14 by 7 cells, a notice takes the disk's place. It wraps, and gets its rows first. The status, the message and the keys get what's left, in that order. The keys still work.
 - A number stays on the same row as its name, and a key on the same row as what it does.
-- Within a round, the disk keeps its place and size. For that, the message always has at least three rows, and the status has rows for the round's best score and 9,999,999 steps. A longer count is shown whole, and may take a row from the disk.
+- Within a round, the disk keeps its place and size. For that, the message always has at least three rows, and the status has rows for the round's highest possible score and 9,999,999 steps. A saved game also keeps room for "Not saved". A longer count is shown whole, and may take a row from the disk.
 - Round 1 is in the practice maze. Every round starts at home with no chalk.
 - With `--seed`, each try at a round has the same maze and the same walk out, however earlier rounds went.
 - Practice has no hints, and earns nothing.
@@ -35,4 +40,15 @@ None.
 - Chalk is unlimited, with one mark to a room. Letters start again at A after Z.
 - Chalk at home leaves the ⌂ where it was. The letter goes in a bare cell that's at least half inside home, and is left out if there's none. Near the rim, another room's letter is left out if it falls on the ⌂.
 - A round that I give up earns nothing, and is played again at the same distance in a new maze. Enter skips the walk home.
-- Nothing is saved when I quit.
+- A save keeps everything but passing news, such as "A wall is in the way."
+- A guide who was leading when I stopped waits, and the whole message is "Press Enter to go on." That Enter only sets it going again, even on the way home.
+- Stopping by `q`, Ctrl-C, SIGTERM or closing the terminal loses nothing. Being killed loses at most the last two seconds, and never leaves a broken save.
+- Only `q` prints the line that begins "Saved".
+- A saved game's status ends with "Best", the highest score of any game in that save, including this one. `--new` keeps it.
+- `--seed N` without `--save` reads and writes no save, shows no best and prints no line, with or without `--new`.
+- With `--save`, `--seed N` goes on with a game that has that seed, and is refused for another, unless I give `--new`.
+- A save that can't be read, is empty, cut short or altered, or is another kind of file, is refused even with `--new`. So is one that a running game is using, by any name.
+- A refusal is one line on standard error, which names the save and says why, with status 1. A start that fails leaves the save as it was, and makes none.
+- If the save can't be written, I can still play. The screen says "Not saved" until a later try succeeds. If the last try fails, `q` prints the save's name and the reason on standard error, with status 1.
+- "Not saved" is beside the panel's title, or else after the keys. In a window that's too small for all the words, it comes before the status.
+- Saving doesn't make the keys lag.
