@@ -1,4 +1,5 @@
 // The chalk marks in a maze. They're kept by a room's address, which is the same by every route.
+import bytes { Bytes }
 import ./tiling { Room }
 
 // Marks are lettered in the order they were made, and start again at A after Z.
@@ -7,6 +8,8 @@ pub data Mark { number: Size }
 pub fn Mark.letter(self) -> Char { Char(u8('A') + u8(@number % 26)) }
 
 pub type Chalk { marks: Map<Room, Mark> = Map(), made: Size = 0 }
+
+pub Chalk is Bytes
 
 pub fn Chalk.new() -> Chalk { Chalk {} }
 

@@ -1,4 +1,5 @@
 // The rounds of a game, and their rules. This module knows nothing about the screen.
+import bytes { Bytes }
 import random { Rng }
 import ./chalk { Chalk }
 import ./guide
@@ -71,6 +72,58 @@ pub type Round {
   claim if @phase is :practice | :led_out { @steps == 0 and @hints_spent == 0 }
   claim if @phase is :led_home | :lost { (@phase is :lost) == @walker.pose.room.is_home() }
   claim @hints_spent <= hint_allowance(@number)
+
+pub data SavedRound {
+  number: Size,
+  phase: Phase,
+  walker: Walker,
+  chalk: Chalk,
+  steps: Size,
+  hint: Hint?,
+  hints_spent: Size,
+  lead: List<Move>,
+}
+
+// A reader can't run a Round's claims, so `is_possible` checks them.
+pub Round is StandIn {
+  fn stand_in(self) -> SavedRound {
+    Round { number, phase, walker, chalk, steps, hint, hints_spent, lead } = self
+    SavedRound { number, phase, walker, chalk, steps, hint, hints_spent, lead }
+  }
+
+  fn from_stand_in(take saved: SavedRound) -> Round? {
+    if not saved.is_possible() { return none }
+    SavedRound { number, phase, walker, chalk, steps, hint, hints_spent, lead } = take saved
+    Round { number, phase, walker, chalk, steps, hint, hints_spent, lead }
+  }
+}
+
+fn SavedRound.is_possible(self) -> Bool {
+  (maze, room, par) = (@walker.maze, @walker.pose.room, start_distance(@number))
+  if @hints_spent > hint_allowance(@number) { return false }
+  if @phase is :practice | :led_out and (@steps > 0 or @hints_spent > 0) { return false }
+  if @hint is some(shown) {
+    if @phase is not :searching or room.is_home() { return false }
+    if shown.side != maze.hint(room) or not @walker.is_at_distance(shown.steps_home) {
+      return false
+    }
+  }
+
+  match @phase {
+    :practice => true
+    :led_out => @walker.after_each(@lead.reversed()) is some(end) and end.is_at_distance(par)
+    :searching | :found =>
+      (@phase is :found) == room.is_home() and not maze.is_home_within(room, par - @steps - 1)
+    :led_home | :lost => (@phase is :lost) == room.is_home()
+  }
+}
+
+// The checks turn away no round that play can reach, and nothing is lost on the way.
+pub proof fn rounds_read_back(round: Round) {
+  claim if bytes.encode(round) returns saved and bytes.try_decode<Round>(saved) returns back {
+    back is some(same) and same == round
+  }
+}
 
 fn Round.new(number: Size, maze: Maze, edit rng: Rng) -> Round {
   walker = Walker.new(maze, rng.below(4))
@@ -192,6 +245,8 @@ pub fn Round.toggle_chalk(edit self) {
 
 // `rng` serves the tries at the current round.
 pub type Game { pub round: Round, earlier_points: Size = 0, seed: u64, rng: Rng }
+
+pub Game is Bytes
 
 // Each round has its own random numbers, so that its mazes don't depend on how earlier rounds went.
 fn rng_for_round(seed: u64, number: Size) -> Rng { random.stream(seed, number - 1) }

@@ -175,3 +175,20 @@ test "a seed fixes the maze and the start of each try at a round, however earlie
     if one.get(key) is some(same) { expect round == same }
   }
 }
+
+test "a saved round that breaks the rules isn't read" {
+  var game = Game.new(7)
+  game.start_search()
+  expect game.round.spend_hint()
+  saved = game.round.stand_in()
+  expect Round.from_stand_in(saved) == game.round
+  for impossible in [
+    SavedRound { ..saved, number: 2 },
+    SavedRound { ..saved, hints_spent: 4 },
+    SavedRound { ..saved, hint: Hint { side: 0, steps_home: 1 } },
+    SavedRound { ..saved, hint: none, phase: :found },
+    SavedRound { ..saved, hint: none, phase: :led_out, hints_spent: 0, lead: [:backward] },
+  ] {
+    expect Round.from_stand_in(impossible) is none
+  }
+}

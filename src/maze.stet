@@ -134,6 +134,16 @@ pub fn Maze.steps_home(self, from: Room) -> Size {
   steps
 }
 
+// Whether some route home has at most `steps` steps.
+pub fn Maze.is_home_within(self, room: Room, steps: Int) -> Bool {
+  claim result == @hints_lead_home(room, steps)
+
+  fewest = @steps_home(room)
+  proof spare_steps_do_no_harm(self, room, fewest, steps)
+  proof spare_steps_do_no_harm(self, room, steps, fewest - 1)
+  fewest <= steps
+}
+
 // Whether following hints from `room` gets home in at most `steps` steps.
 pub spec fn Maze.hints_lead_home(self, room: Room, steps: Int) -> Bool {
   decreases steps

@@ -54,6 +54,27 @@ table exit(kind: Kind, side: Side) -> Exit {
 pub type Room { pub readonly address: List<Digit> }
   claim is_address(@address)
 
+// A room is saved as its address, which is checked as it's read.
+pub Room is StandIn {
+  fn stand_in(self) -> List<Digit> { copy @address }
+
+  fn from_stand_in(take address: List<Digit>) -> Room? {
+    if names_a_room(address) { Room { address } } else { none }
+  }
+}
+
+fn names_a_room(digits: [Digit]) -> Bool {
+  claim result == is_address(digits)
+
+  for at in reverse 0..digits.size {
+    invariant is_address(digits) == is_address(digits[..at])
+
+    if digits[at] > last_child(kind_at(digits[..at])) { return false }
+  }
+
+  true
+}
+
 pub fn Room.home() -> Room { Room { address: [] } }
 
 pub fn Room.kind(self) -> Kind { kind_at(@address) }

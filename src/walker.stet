@@ -8,6 +8,18 @@ pub type Walker { pub readonly maze: Maze, pub readonly pose: Pose, pub readonly
   // Home is always within reach, and never more steps away than have been walked.
   claim @maze.hints_lead_home(@pose.room, @steps)
 
+pub data SavedWalker { maze: Maze, pose: Pose, steps: Size }
+
+// A reader can't run the claim above, so this checks it.
+pub Walker is StandIn {
+  fn stand_in(self) -> SavedWalker { SavedWalker { maze: @maze, pose: @pose, steps: @steps } }
+
+  fn from_stand_in(take saved: SavedWalker) -> Walker? {
+    SavedWalker { maze, pose, steps } = take saved
+    if maze.is_home_within(pose.room, steps) { Walker { maze, pose, steps } } else { none }
+  }
+}
+
 pub fn Walker.new(maze: Maze, facing: Side) -> Walker {
   claim result.pose.room.is_home() and result.steps == 0
 
@@ -85,4 +97,11 @@ pub proof fn walks_join(walker: Walker, first: [Move], second: [Move]) {
 pub spec fn Walker.is_steps_from_home(self, distance: Int) -> Bool {
   @maze.hints_lead_home(@pose.room, distance)
     and not @maze.hints_lead_home(@pose.room, distance - 1)
+}
+
+// Works out `is_steps_from_home`.
+pub fn Walker.is_at_distance(self, distance: Size) -> Bool {
+  claim result == @is_steps_from_home(distance)
+
+  @maze.is_home_within(@pose.room, distance) and not @maze.is_home_within(@pose.room, distance - 1)
 }

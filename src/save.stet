@@ -1,0 +1,33 @@
+// What's kept between sittings, and its bytes. This module knows nothing about files.
+import bytes { Bytes }
+import crc
+import ./game { Game }
+
+// `earlier_best` is the highest score of the games that this one has replaced.
+pub data Save { game: Game, earlier_best: Size = 0 }
+
+pub Save is Bytes { is_saved = true }
+
+// A save's bytes are this heading, a checksum of the rest, and then the Save.
+pub const heading = "Curved Space Maze save\n"
+
+pub table Damage | reason: LogLine {
+  empty          | "it's empty"
+  not_a_save     | "it isn't a saved game"
+  altered        | "it has been cut short or altered"
+  unknown_game   | "this version can't read the game in it"
+}
+
+pub fn Save.to_bytes(self) -> List<u8> {
+  body = bytes.encode(self)
+  concat([heading, crc.crc64(0, body).le_bytes(), body])
+}
+
+pub fn Save.from_bytes(contents: [u8]) -> Save fails Damage {
+  if contents.is_empty() { fail Damage.empty }
+  rest = contents.strip_prefix(heading) else fail Damage.not_a_save
+  checksum = rest.le64(0) else fail Damage.altered
+  body = rest[8..]
+  if crc.crc64(0, body) != checksum { fail Damage.altered }
+  bytes.try_decode<Save>(body) else fail Damage.unknown_game
+}

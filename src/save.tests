@@ -1,0 +1,70 @@
+import codec
+import ./app { Action, App }
+
+type Event = press(Action) | guide_moves | step_home
+
+// A step toward home lets generated play get as far as winning rounds.
+fn App.apply(edit self, event: Event) {
+  walker = @game.round.walker
+  match event {
+    :press(action) => @act(action)
+    :guide_moves => for _ in 0..5 {
+      if @game.round.is_guides_turn() { @follow_guide() }
+    }
+    :step_home => if @game.round.phase is :searching {
+      for _ in 0..walker.pose.turns_to(walker.maze.hint(walker.pose.room)) {
+        @act(:move(:turn_right))
+      }
+
+      @act(:move(:forward))
+    }
+  }
+}
+
+test "every moment of play reads back as it was" (seed: u64, events: List<Event>, best: Size) {
+  var app = App.new(seed)
+  for event in events.first_items(100) {
+    app.apply(event)
+    save = Save { game: app.game, earlier_best: best }
+    back = Save.from_bytes(save.to_bytes())
+    expect back.game.round == app.game.round and back.game.score() == app.game.score()
+    expect back.earlier_best == best and back.to_bytes() == save.to_bytes()
+  }
+}
+
+// Round 1 with seed 7, after a step, with a chalk mark and a hint.
+fn sample() -> Save {
+  var app = App.new(7)
+  app.act(:carry_on)
+  while app.game.round.is_guides_turn() { app.follow_guide() }
+  for event in [Event.step_home, :press(:chalk), :press(:hint)] { app.apply(event) }
+  Save { game: app.game, earlier_best: 250 }
+}
+
+const first_version_sample = "Q3VydmVkIFNwYWNlIE1hemUgc2F2ZQr9rflQQZSfWYJyME6VGPqEog36NjCt6exk"
+  + "H0R0Plbs1l/cHwM5P0P3N48bH9rFfpcI4M4WH+RvNRz2ovagAIhwQhtTdmudgFWNAZ146GfuguRJ"
+  + "kFYCAwEBg0ccAZ1jp4Hp7B9advlO9/pYswaChwUf20IEAwGC6d9f4QFiQgQDgXZrAAHAuWVgBw=="
+
+test "a save that the first version wrote still reads" {
+  contents = codec.from_base64(first_version_sample) else panic("it's base64")
+  expect Save.from_bytes(contents).to_bytes() == sample().to_bytes()
+}
+
+test "a save that's cut short, added to or has any bit changed is refused" {
+  whole = sample().to_bytes()
+  expect Save.from_bytes(whole + [0]) fails :altered
+  for at in 0..whole.size {
+    expect Save.from_bytes(whole[..at]) fails _
+    for bit in 0..8 {
+      var changed = copy whole
+      changed[at] ^= u8(1 << bit)
+      expect Save.from_bytes(changed) fails _
+    }
+  }
+}
+
+test "other files are refused, each with its reason" {
+  expect Save.from_bytes("") fails :empty
+  expect Save.from_bytes("shopping list") fails :not_a_save
+  expect Save.from_bytes(concat([heading, crc.crc64(0, "x").le_bytes(), "x"])) fails :unknown_game
+}
