@@ -1,6 +1,7 @@
 // The state of the interface, and what the player can do to it.
 import ./disk { Lag }
 import ./game { Game }
+import ./save { Save }
 import ./walker { Move }
 
 pub type Action = move(Move) | chalk | hint | give_up | carry_on
@@ -15,9 +16,30 @@ const guide_frames = 20
 
 type Glide { move: Move, frames: Size, frames_shown: Size = 0 }
 
-pub type App { pub readonly game: Game, pub readonly news: News? = none, glide: Glide? = none }
+pub type App {
+  pub readonly game: Game,
+  pub readonly has_save: Bool = false,
+  earlier_best: Size = 0,
+  // A guide who was leading when the game was stopped waits for Enter.
+  pub readonly is_guide_waiting: Bool = false,
+  pub readonly news: News? = none,
+  glide: Glide? = none,
+}
 
+// Starts a game that isn't saved.
 pub fn App.new(seed: u64) -> App { App { game: Game.new(seed) } }
+
+pub fn App.from_save(take save: Save) -> App {
+  Save { game, earlier_best } = take save
+  is_guide_waiting = game.round.is_guides_turn()
+  App { game, has_save: true, earlier_best, is_guide_waiting }
+}
+
+pub fn App.to_save(self) -> Save { Save { game: @game, earlier_best: @earlier_best } }
+
+pub fn App.best(self) -> Size { max(@earlier_best, @game.score()) }
+
+pub fn App.is_guide_leading(self) -> Bool { @game.round.is_guides_turn() and not @is_guide_waiting }
 
 // An action that doesn't fit the moment, such as a step while the guide is leading, does nothing.
 pub fn App.act(edit self, action: Action) {
@@ -34,6 +56,7 @@ pub fn App.act(edit self, action: Action) {
       @game.round.give_up()
       @news = none
     }
+    :carry_on if @is_guide_waiting => @is_guide_waiting = false
     :carry_on => if @game.can_start_round() {
       @game.start_round()
       (@news, @glide) = (none, none)

@@ -260,7 +260,7 @@ pub fn Game.new(seed: u64) -> Game {
 pub fn Game.score(self) -> Size { @earlier_points + @round.points() }
 
 // Returns what the score would be if this round earned all of its points.
-pub fn Game.best_score(self) -> Size {
+pub fn Game.perfect_score(self) -> Size {
   claim @score() <= result
 
   @earlier_points + points_per_step * start_distance(@round.number)

@@ -8,6 +8,8 @@ pub data Save { game: Game, earlier_best: Size = 0 }
 
 pub Save is Bytes { is_saved = true }
 
+pub fn Save.best(self) -> Size { max(@earlier_best, @game.score()) }
+
 // A save's bytes are this heading, a checksum of the rest, and then the Save.
 pub const heading = "Curved Space Maze save\n"
 

@@ -68,3 +68,24 @@ test "other files are refused, each with its reason" {
   expect Save.from_bytes("shopping list") fails :not_a_save
   expect Save.from_bytes(concat([heading, crc.crc64(0, "x").le_bytes(), "x"])) fails :unknown_game
 }
+
+fn App.after_a_stop(self) -> App {
+  var app = App.from_save(Save.from_bytes(@to_save().to_bytes()))
+  if app.is_guide_waiting { app.act(:carry_on) }
+  app
+}
+
+test "stopping after every event changes nothing, in this round or later ones" (
+  seed: u64,
+  events: List<Event>,
+) {
+  win = List.filled(12, Event.guide_moves) + List.filled(12, Event.step_home)
+  next = [Event.press(:carry_on)]
+  var unbroken = App.new(seed), broken = App.new(seed)
+  for event in events.first_items(60) + next + win + next + win + next {
+    unbroken.apply(event)
+    broken.apply(event)
+    broken = broken.after_a_stop()
+    expect broken.game.round == unbroken.game.round and broken.game.score() == unbroken.game.score()
+  }
+}

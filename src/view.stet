@@ -4,7 +4,7 @@ import extra/term_ui as ui
 import extra/tui { Key, Run, Style }
 import ./app { Action, App }
 import ./disk { Scene }
-import ./game { Phase, Round, hint_allowance, start_distance }
+import ./game { Phase, hint_allowance, start_distance }
 import ./lines { Line }
 import ./tiling { Side }
 import ./walker { Move }
@@ -78,7 +78,7 @@ pub fn show(edit app: App) {
   if app.lag() is not none and ui.every("glide", frame_time) { app.next_frame() }
 
   // The timer is named after the phase, so that each of the guide's walks begins with a full pause.
-  if app.game.round.is_guides_turn() and ui.every(app.game.round.phase.name, guide_pace) {
+  if app.is_guide_leading() and ui.every(app.game.round.phase.name, guide_pace) {
     app.follow_guide()
   }
 }
@@ -166,20 +166,26 @@ fn maze_disk(app: App, width: ui.Length) {
 
 fn status(app: App) -> List<Text> {
   round = app.game.round
-  status_with(round, score: app.game.score(), steps: round.steps, hints: round.hints_left())
+  status_with(app, score: app.game.score(), steps: round.steps, hints: round.hints_left())
 }
 
 // Returns the status with each number at its largest for this round.
 fn longest_status(app: App) -> List<Text> {
-  round = app.game.round
-  hints = hint_allowance(round.number)
-  status_with(round, score: app.game.best_score(), steps: planned_steps, hints: hints)
+  hints = hint_allowance(app.game.round.number)
+  status_with(app, score: app.game.perfect_score(), steps: planned_steps, hints: hints)
 }
 
-fn status_with(round: Round, score: Size, steps: Size, hints: Size) -> List<Text> {
-  if round.phase is :practice { return ["Practice"] }
+fn status_with(app: App, score: Size, steps: Size, hints: Size) -> List<Text> {
+  round = app.game.round
   par = start_distance(round.number)
-  ["Round {round.number}", "Score {score}", "Steps {steps}", "Par {par}", "Hints {hints}"]
+  var phrases: List<Text> = if round.phase is :practice {
+    ["Practice"]
+  } else {
+    ["Round {round.number}", "Score {score}", "Steps {steps}", "Par {par}", "Hints {hints}"]
+  }
+
+  if app.has_save { phrases.push("Best {max(app.best(), score)}") }
+  phrases
 }
 
 table move_text(move: Move) -> Str {
@@ -198,6 +204,7 @@ table direction_text(quarters_right: Side) -> Str {
 
 // Returns what has just happened, if anything, and then what to do.
 fn message(app: App) -> List<Text> {
+  if app.is_guide_waiting { return ["Press Enter to go on."] }
   round = app.game.round
   var sentences = List<Text>()
   if event_text(app) is some(event) { sentences.push(event) }

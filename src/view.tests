@@ -1,5 +1,7 @@
 // A Session runs the view with no terminal.
 import ./cells { Cell, cells_in, chalk_cyan, hint_green, home_gold, player_red }
+import ./game { Round }
+import ./save { Save }
 import ./tiling { Pose }
 
 const up = "\x1b[A"
@@ -445,8 +447,7 @@ fn App.after(take self, actions: [Action]) -> App {
 }
 
 // Returns a moment for each thing that practice can say.
-fn moments_of_practice() -> List<App> {
-  start = App.new(7)
+fn moments_of_practice(start: App) -> List<App> {
   bumped = start.after([:move(:turn_right), :move(:forward), :move(:forward)])
   expect bumped.news == :bumped
   [start, start.after([:chalk]), bumped]
@@ -454,8 +455,8 @@ fn moments_of_practice() -> List<App> {
 
 // Returns moments of a round that have its shortest and longest words, with up to 1,000 steps
 // wasted.
-fn moments_of_round(number: Size) -> List<App> {
-  var app = App.new(7)
+fn moments_of_round(start: App, number: Size) -> List<App> {
+  var app = start
   for _ in 1..number {
     app.start_search()
     app.walk_home()
@@ -489,8 +490,18 @@ fn moments_of_round(number: Size) -> List<App> {
 }
 
 // Round 0 stands for practice.
-fn moments_of(round: Size) -> List<App> {
-  if round == 0 { moments_of_practice() } else { moments_of_round(round) }
+fn moments_of(round: Size, start: App = App.new(7)) -> List<App> {
+  if round == 0 { moments_of_practice(start) } else { moments_of_round(start, round) }
+}
+
+fn saved_game(earlier_best: Size = 0) -> App {
+  App.from_save(Save { game: App.new(7).game, earlier_best })
+}
+
+// The same moments in a saved game, and also a guide who waits.
+fn saved_moments_of(round: Size, earlier_best: Size) -> List<App> {
+  moments = moments_of(round, saved_game(earlier_best))
+  moments + [App.from_save(moments[0].to_save())]
 }
 
 fn frame_of(app: App, columns: Int, rows: Int) -> tui.Frame {
@@ -511,7 +522,7 @@ const panel_keys: List<Text> = [
 // Expects every word, with no row ending between a number and its name or a key and its job.
 fn expect_all_words(app: App, frame: tui.Frame) {
   round = app.game.round
-  counts: List<Text> = if round.phase is :practice {
+  var counts: List<Text> = if round.phase is :practice {
     ["Practice"]
   } else {
     [
@@ -523,6 +534,7 @@ fn expect_all_words(app: App, frame: tui.Frame) {
     ]
   }
 
+  if app.has_save { counts.push("Best {app.best()}") }
   words = words_in(frame)
   in_panel = words.strip_prefix("CURVED SPACE MAZE ")
   keys = if in_panel is none { brief_keys } else { panel_keys }
@@ -672,4 +684,45 @@ test "home and chalk show three steps straight behind" {
 
   // On the smaller disk, fog has dimmed the colors by then.
   if size == (160, 50) { expect cell.style.background == color }
+}
+
+test "a saved game's words fit too, from 30 by 16, in the smallest panel and at 80 by 12" {
+  moments = saved_moments_of(each(0, 1, 50), earlier_best: each(0, 9_999_999))
+  for columns in 30..=80 by 5 { expect_readable(moments, columns, 16) }
+  for (columns, rows) in [(67, 18), (80, 12)] {
+    expect disk_bounds(frame_of(moments[0], columns, rows)) is not none
+    expect_readable(moments, columns, rows)
+  }
+}
+
+test "any window shows a saved game's disk and all its words, or else the notice" (
+  columns: Columns,
+  rows: Rows,
+  round: EarlyRound,
+  earlier_best: u16,
+) {
+  expect_readable(saved_moments_of(round, earlier_best), columns, rows)
+}
+
+test "the best is the higher of this game's score and an earlier game's" {
+  var player = Player { app: saved_game(120), session: ui.Session.new((80, 24)) }
+  expect player.screen().contains("Practice  Best 120")
+  for words in ["Hints 3  Best 120", "Hints 4  Best 250"] {
+    player.start_search()
+    player.walk_home()
+    expect player.screen().contains(words)
+  }
+}
+
+test "a guide who was leading waits for Enter, which only sets it going again" {
+  var app = saved_game()
+  if each(true, false) { app.start_search() }
+  app = app.after([:carry_on, :give_up])
+  var player = Player { app: App.from_save(app.to_save()), session: ui.Session.new((80, 24)) }
+  first = player.press("wasdchg")
+  expect first.contains("Press Enter to go on.") and player.wait(3s) == first
+  expect not player.press("\r").contains("go on") and player.app.game.round == app.game.round
+  _ = player.wait(guide_pace)
+  app.follow_guide()
+  expect player.app.game.round == app.game.round
 }
