@@ -244,7 +244,7 @@ pub fn Round.toggle_chalk(edit self) {
 }
 
 // `rng` serves the tries at the current round.
-pub type Game { pub round: Round, earlier_points: Size = 0, seed: u64, rng: Rng }
+pub type Game { pub round: Round, earlier_points: Size = 0, pub readonly seed: u64, rng: Rng }
 
 pub Game is Bytes
 

@@ -1,4 +1,4 @@
-// curved-maze [--seed N]
+// curved-maze [--seed N] [--save FILE] [--new]
 //
 // A game of finding the way home through a hyperbolic maze, which fills the terminal.
 import cli
@@ -7,43 +7,106 @@ import screen_io { ScreenIo }
 import terminal
 import extra/term_ui as ui
 import ./app { App }
+import ./game { Game }
+import ./save { OtherSeed }
+import ./save_file { Problem, SaveFile }
 import ./view
 
 // Find your way home through a maze where five square rooms meet at every corner.
 data Options {
-  seed: u64?,  // play the same mazes each time
+  seed: u64?,       // play the same mazes each time, and save nothing unless --save is given
+  save: cli.File?,  // keep the game in FILE, and not in the usual place
+  new: Bool,        // replace the saved game with a new one, and keep the best score
 }
 
-Options is cli.Cli { seed as "--seed N" }
+Options is cli.Cli { seed as "--seed N", save as "--save FILE" }
 
 // How long the program has to finish after a signal such as SIGTERM.
 const time_to_stop = 5s
 
 const screen_options = ui.Options { uses_mouse: false }
 
-// Takes over the terminal, runs the view until it ends, and then puts the terminal back.
-fn run_on_screen(edit app: App) -> ui.Ending {
-  (ending, received) = terminal.full_screen(time_to_stop, screen => with ScreenIo = screen.io() {
-    ui.run(edit app, screen_options, (edit draft, edit provider) => with ui.View = edit provider {
-      view.show(edit draft)
-    })
-  })
+data NoScreen { reason: LogLine }
+
+// Takes over the terminal, calls `f`, and then puts the terminal back.
+fn on_screen<R: Plain>(f: fn(terminal.Screen) -> R fails Problem) -> R {
+  (result, received) = terminal.full_screen(time_to_stop, f) catch e {
+    match e {
+      Problem(problem) => fail problem
+      else => fail NoScreen { reason: "{e}" }
+    }
+  }
 
   // If a signal stopped the program, it exits by that signal once main has returned.
   if received is some(signal) { Signals.exit_with_signal(signal) }
-  ending
+  result
 }
 
-fn main() -> u8 {
-  options = cli.read<Options>("curved-maze") catch e { return cli.report(e) }
-  seed = options.seed else Random.bytes(8).load_le64(0)
+fn run_view(edit app: App, screen: terminal.Screen) -> ui.Ending {
+  with ScreenIo = screen.io() {
+    ui.run(edit app, screen_options, (edit draft, edit provider) => with ui.View = edit provider {
+      view.show(edit draft)
+    })
+  }
+}
+
+table exit_code(ending: ui.Ending) -> u8 {
+  :quit        => 0
+  :interrupted => 130  // as a shell reports Ctrl-C
+}
+
+fn play_unsaved(seed: u64) -> u8 {
   var app = App.new(seed)
-  ending = run_on_screen(edit app) catch e {
-    return io.report(1, "curved-maze: can't use the terminal: {e}")
+  exit_code(on_screen(screen => run_view(edit app, screen)))
+}
+
+// Nothing is written until the terminal is ready, so that a start that fails changes nothing.
+fn play_saved(options: Options, edit file: SaveFile) -> u8 {
+  start = save.opening(file.load(), options.new, options.seed, Random.bytes(8).load_le64(0))
+  var app = App.from_save(start)
+  (ending, last_problem) = on_screen(screen => {
+    // If there was no save, another game may have made one since.
+    if file.try_to_store(start) is some(problem) and problem is :in_use | :replaced { fail problem }
+    ending = run_view(edit app, screen)
+    (ending, file.try_to_store(app.to_save()))
+  })
+
+  if last_problem is some(problem) {
+    Log.line("curved-maze: can't save to {file.name()}: {problem}")
+    return if ending is :quit { 1 } else { exit_code(ending) }
   }
 
-  match ending {
-    :quit => 0
-    :interrupted => 130  // as a shell reports Ctrl-C
+  if ending is :quit { Console.print(farewell(app.game)) }
+  exit_code(ending)
+}
+
+fn farewell(game: Game) -> Text {
+  progress: Text = if game.round.phase is :practice {
+    "practice"
+  } else {
+    "round {game.round.number}, score {game.score()}"
+  }
+
+  "Saved {progress}, seed {game.seed}. Use --new to start over."
+}
+
+fn play(options: Options) -> u8 {
+  if options.seed is some(seed) and options.save is none { return play_unsaved(seed) }
+  var file = SaveFile.new(options.save?.path() else save_file.usual_path())
+  play_saved(options, edit file) catch e {
+    reason: LogLine = match e {
+      Problem(problem) => "{problem}"
+      OtherSeed(other) => "its game has seed {other.seed}, and only --new replaces it"
+      NoScreen(failure) => fail failure
+    }
+
+    io.report(1, "curved-maze: can't use the save {file.name()}: {reason}")
+  }
+}
+
+pub fn main() -> u8 {
+  options = cli.read<Options>("curved-maze") catch e { return cli.report(e) }
+  play(options) catch NoScreen(failure) {
+    io.report(1, "curved-maze: can't use the terminal: {failure.reason}")
   }
 }

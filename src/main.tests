@@ -1,16 +1,25 @@
 // These tests run the real main on a fake terminal. Time is simulated, so waiting takes no time.
 import sockets { FakeSignals }
-import system { FakeEnv, FakeLog, FakeStdin, FakeStdout }
+import system { FakeDisk, FakeEnv, FakeLog, FakeStdin, FakeStdout }
 import unix { FakeTerminal }
 import extra/tui
 import ./cells { cells_in }
 
-with Env = FakeEnv.new(),
+fn env_with_home() -> FakeEnv {
+  var env = FakeEnv.new()
+  env.vars["HOME"] = "/home/me"
+  env
+}
+
+with Env = env_with_home(),
+  Fs, Disk, FileInfo, FileControl = FakeDisk.new(),
   Log = FakeLog.new(),
   Signals = FakeSignals.new(),
   Stdin = FakeStdin { input: [], stays_open: true },
   Stdout, Console = FakeStdout.new(),
   Terminal = FakeTerminal.new()
+
+const leave_screen = "\x1b[?1049l"
 
 test "q or Q quits, and the terminal is put back" {
   // If the q were lost, the program would rightly keep running.
@@ -23,12 +32,12 @@ test "q or Q quits, and the terminal is put back" {
 
 // Returns all that's drawn while the guide leads the first round's walk.
 fn first_walk(seed: Str?) -> List<u8> {
-  Env.arguments = if seed is some(number) { ["--seed", number] } else { [] }
+  Env.arguments = if seed is some(number) { ["--seed", number] } else { ["--new"] }
   start = Stdout.out.size
   Stdin.after(1s, "\r")
   Stdin.after(3s, "q")
   expect main() == 0
-  copy Stdout.out[start..]
+  copy Stdout.out[start..].cut_bytes(leave_screen).0
 }
 
 test "the same seed gives the same game, and another seed another" {
@@ -37,7 +46,7 @@ test "the same seed gives the same game, and another seed another" {
   expect first_walk("7") == first and first_walk("8") != first
 }
 
-test "with no seed, each game is a new one" {
+test "with no seed, each new game is a different one" {
   run_as_written()
   expect first_walk(none) != first_walk(none)
 }
@@ -77,8 +86,25 @@ test "chalk at home leaves its ⌂ showing, with colors and without" {
 
   // This plays the output as far as where the program gives the screen back.
   var pane = tui.Pane.new(80, 24, 0)
-  _ = pane.push(Stdout.out.cut_bytes("\x1b[?1049l").0)
+  _ = pane.push(Stdout.out.cut_bytes(leave_screen).0)
   disk = cells_in(pane.frame(0)).filter(cell => cell.column < 48)
   expect disk.any(cell => cell.style != tui.Style {}) == has_colors
   for glyph in "⌂A".chars { expect disk.count(cell => cell.glyph == glyph) == 1 }
+}
+
+test "the usual save is under XDG_STATE_HOME if that's a full path, and otherwise under HOME" {
+  run_as_written()
+  in_home = "/home/me/.local/state/curved-maze/save"
+  (state, path) = each(("/state", "/state/curved-maze/save"), ("", in_home), ("state", in_home))
+  Env.vars["XDG_STATE_HOME"] = state
+  Stdin.after(1s, "q")
+  expect main() == 0 and Fs.files.keys() == [path]
+}
+
+test "with no home folder, the game can be played, and q says that it isn't saved" {
+  run_as_written()
+  Env.vars.clear()
+  Stdin.after(1s, "wq")
+  expect main() == 1 and Stdout.out.contains("Practice") and not Stdout.out.contains("Saved")
+  expect Log.lines.size == 1 and Log.lines[0].contains("curved-maze/save")
 }

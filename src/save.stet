@@ -10,6 +10,20 @@ pub Save is Bytes { is_saved = true }
 
 pub fn Save.best(self) -> Size { max(@earlier_best, @game.score()) }
 
+// The save holds a game with this seed, and another was asked for.
+pub data OtherSeed { seed: u64 }
+
+// Returns the game that a sitting begins with. A new one gets `any_seed` if no seed was asked for.
+pub fn opening(take found: Save?, wants_new: Bool, seed: u64?, any_seed: u64) -> Save {
+  kept = take found else return Save { game: Game.new(seed else any_seed) }
+  if wants_new {
+    return Save { game: Game.new(seed else any_seed), earlier_best: kept.best() }
+  }
+
+  if seed is some(asked) and asked != kept.game.seed { fail OtherSeed { seed: kept.game.seed } }
+  kept
+}
+
 // A save's bytes are this heading, a checksum of the rest, and then the Save.
 pub const heading = "Curved Space Maze save\n"
 

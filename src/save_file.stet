@@ -64,6 +64,12 @@ pub fn SaveFile.store(edit self, save: Save) fails Problem {
   }
 }
 
+// Like `store`, but returns what went wrong. A signal doesn't cut it short.
+pub fn SaveFile.try_to_store(edit self, save: Save) -> Problem? {
+  as_cleanup(() => @store(save)) catch problem { return problem }
+  none
+}
+
 fn SaveFile.lock_and_read(edit self, path: Path) -> List<u8>? {
   // Another game can replace the file just before it's locked here, so this looks again afterward.
   loop {
