@@ -20,6 +20,8 @@ pub type App {
   pub readonly game: Game,
   pub readonly has_save: Bool = false,
   earlier_best: Size = 0,
+  // This goes up whenever the game may have changed, so that an idle game isn't saved again.
+  pub readonly changes: Size = 0,
   // A guide who was leading when the game was stopped waits for Enter.
   pub readonly is_guide_waiting: Bool = false,
   pub readonly news: News? = none,
@@ -43,6 +45,7 @@ pub fn App.is_guide_leading(self) -> Bool { @game.round.is_guides_turn() and not
 
 // An action that doesn't fit the moment, such as a step while the guide is leading, does nothing.
 pub fn App.act(edit self, action: Action) {
+  @changes += 1
   match action {
     :move(move) => if @game.round.is_players_turn() { @make(move) }
     :chalk => if @game.round.is_players_turn() {
@@ -74,6 +77,7 @@ fn App.make(edit self, move: Move) {
 }
 
 pub fn App.follow_guide(edit self) {
+  @changes += 1
   move = @game.round.follow_guide()
   @news = :guide_moved(move)
   @glide = Glide { move, frames: guide_frames }

@@ -4,11 +4,13 @@
 import cli
 import io
 import screen_io { ScreenIo }
+import tasks
 import terminal
 import extra/term_ui as ui
 import ./app { App }
+import ./autosave { Handover, Tray }
 import ./game { Game }
-import ./save { OtherSeed }
+import ./save { OtherSeed, Save }
 import ./save_file { Problem, SaveFile }
 import ./view
 
@@ -42,14 +44,6 @@ fn on_screen<R: Plain>(f: fn(terminal.Screen) -> R fails Problem) -> R {
   result
 }
 
-fn run_view(edit app: App, screen: terminal.Screen) -> ui.Ending {
-  with ScreenIo = screen.io() {
-    ui.run(edit app, screen_options, (edit draft, edit provider) => with ui.View = edit provider {
-      view.show(edit draft)
-    })
-  }
-}
-
 table exit_code(ending: ui.Ending) -> u8 {
   :quit        => 0
   :interrupted => 130  // as a shell reports Ctrl-C
@@ -57,18 +51,51 @@ table exit_code(ending: ui.Ending) -> u8 {
 
 fn play_unsaved(seed: u64) -> u8 {
   var app = App.new(seed)
-  exit_code(on_screen(screen => run_view(edit app, screen)))
+  exit_code(on_screen(screen => with ScreenIo = screen.io() {
+    ui.run(edit app, screen_options, (edit draft, edit provider) => with ui.View = edit provider {
+      view.show(edit draft)
+    })
+  }))
+}
+
+// Runs the view, and saves beside it. Returns how the view ended, and the game as it was then.
+fn run_and_save(start: Save, edit file: SaveFile, screen: terminal.Screen) -> (ui.Ending, Save) {
+  first_problem = file.try_to_store(start)
+
+  // If there was no save, another game may have made one since.
+  if first_problem is some(problem) and problem is :in_use | :replaced { fail problem }
+
+  changed = tasks.Notify.new()
+  with Handover = Tray.new(first_problem is not none, changed) {
+    (_, outcome) = tasks.all(
+      () => autosave.keep_saving(edit file, start, changed),
+      () => {
+        var app = App.from_save(start)
+        options = ui.Options { ..screen_options, redraw_on: changed }
+        ending = with ScreenIo = screen.io() {
+          ui.run(edit app, options, (edit draft, edit provider) => with ui.View = edit provider {
+            view.show(edit draft, has_save_failed: Handover.has_failed())
+            autosave.hand_over_changes(draft)
+          })
+        }
+
+        Handover.close()
+        (ending, app.to_save())
+      },
+    )
+
+    outcome
+  }
 }
 
 // Nothing is written until the terminal is ready, so that a start that fails changes nothing.
 fn play_saved(options: Options, edit file: SaveFile) -> u8 {
   start = save.opening(file.load(), options.new, options.seed, Random.bytes(8).load_le64(0))
-  var app = App.from_save(start)
+  var last = start
   (ending, last_problem) = on_screen(screen => {
-    // If there was no save, another game may have made one since.
-    if file.try_to_store(start) is some(problem) and problem is :in_use | :replaced { fail problem }
-    ending = run_view(edit app, screen)
-    (ending, file.try_to_store(app.to_save()))
+    (ending, reached) = run_and_save(start, edit file, screen)
+    last = reached
+    (ending, file.try_to_store(last))
   })
 
   if last_problem is some(problem) {
@@ -76,7 +103,7 @@ fn play_saved(options: Options, edit file: SaveFile) -> u8 {
     return if ending is :quit { 1 } else { exit_code(ending) }
   }
 
-  if ending is :quit { Console.print(farewell(app.game)) }
+  if ending is :quit { Console.print(farewell(last.game)) }
   exit_code(ending)
 }
 

@@ -1,8 +1,10 @@
 // These tests run the real main as processes that share a simulated disk.
+import io
 import extra/tui
 import server/scenarios { HostProcess, main_host, read_file_bytes, wait, write_file }
 import ./cells { Cell, cells_in }
 import ./main as program
+import ./save { Save }
 
 const start = "--save games/S --seed 7"
 const go_on = "--save games/S"
@@ -78,6 +80,12 @@ fn Sitting.quit(self, keys_first: Str = "") -> Text {
   @ending(0)
 }
 
+fn Sitting.kill_after(self, time: Duration) {
+  wait(time)
+  @process.signal(:kill)
+  expect @process.wait_for_exit(1s) is not none
+}
+
 fn expect_refusal(arguments: Str, reason: Str) {
   before = read_file_bytes("games/S")
   refused = scenarios.run_command(arguments)
@@ -99,7 +107,7 @@ test "practice goes on with its chalk" with scenarios {
   })
 }
 
-type Stop = ctrl_c | terminate | hang_up
+type Stop = ctrl_c | terminate | hang_up | kill
 
 test "a search goes on with its hint, however the game was stopped" with scenarios {
   set_time_limit(120s)
@@ -112,9 +120,10 @@ test "a search goes on with its hint, however the game was stopped" with scenari
       :ctrl_c => first.process.type_text("\x03")
       :terminate => first.process.signal(:term)
       :hang_up => first.process.signal(:hup)
+      :kill => first.kill_after(1750ms)
     }
 
-    expect first.ending([130, 143, 129][Int(stop)]) == ""
+    if stop is not :kill { expect first.ending([130, 143, 129][Int(stop)]) == "" }
     var second = sit(go_on)
     second.press("", "Steps 1 Par 4 Hints 2 Best 0 Your chalk mark A is here.")
     second.press("", "Take the door on your right. Home is 3 steps away.")
@@ -241,5 +250,105 @@ test "with no options the game is saved, and its seed alone plays that maze and 
 
     var again = sit("")
     expect again.disk() == disk and again.panel().contains("Your chalk mark A is here.")
+  })
+}
+
+fn block_folder() {
+  main_host().run_function(() => {
+    io.rename("games", "away")
+    io.save("games", "")
+  })
+}
+
+fn put_folder_back() {
+  main_host().run_function(() => {
+    io.remove("games")
+    io.rename("away", "games")
+  })
+}
+
+test "the screen says Not saved until a try succeeds, and q says if the last one failed"
+    with scenarios {
+  sittings(() => {
+    var game = sit(start)
+    block_folder()
+    game.press("wc", "Your chalk mark A is here.")
+    wait(2s)
+    game.press("", "Not saved")
+    put_folder_back()
+    game.press(each("d", ""), "Practice")
+    wait(2s)
+    expect not game.panel().contains("Not saved") and saved_steps() == 1
+    block_folder()
+    game.process.type_text("aq")
+    printed = game.ending(1)
+    expect printed.contains("can't save to games/S") and not printed.contains("Saved")
+  })
+}
+
+test "a game whose save can't be written at the start is played, and saved once it can be"
+    with scenarios {
+  sittings(() => {
+    write_file("games", "")
+    var game = sit(start)
+    game.press("", "Not saved")
+    game.press("wc", "Your chalk mark A is here.")
+    scenarios.remove_file("games")
+    wait(2s)
+    expect not game.panel().contains("Not saved") and saved_steps() == 1
+    expect_refusal(go_on, "another game")
+  })
+}
+
+fn saved_steps() -> Size {
+  Save.from_bytes(read_file_bytes("games/S") else panic("there's no save")).game.round.walker.steps
+}
+
+test "the save is never two seconds behind keys that keep coming, and an idle game writes nothing"
+    with scenarios {
+  sittings(() => {
+    game = sit(start)
+    game.process.resize(20, 4)
+    for steps in 1..=50 {
+      game.process.type_text("w")
+      wait(100ms)
+      expect saved_steps() > steps - 20
+    }
+
+    wait(2s)
+    changes = main_host().edit_disk(disk => disk.changes_tried)
+    wait(10s)
+    expect main_host().edit_disk(disk => disk.changes_tried) == changes
+  })
+}
+
+test "the guide's moves are saved without a key being pressed" with scenarios {
+  sittings(() => {
+    game = sit(start)
+    game.process.resize(20, 4)
+    game.process.type_text("\r")
+    game.kill_after(30s)
+    var again = sit(go_on)
+    again.press("", "Find your way home.")
+  })
+}
+
+test "keys don't wait for a slow disk, and quitting during a save loses nothing" with scenarios {
+  sittings(() => {
+    var game = sit(start)
+    scenarios.set_disk_fault(:slow(1s))
+    for letter in "ABCDEF".chars { game.press("wc", "Your chalk mark {letter} is here.") }
+    game.process.type_text("q")
+    expect game.process.wait_for_exit(30s) == 0 and saved_steps() == 6
+  })
+}
+
+test "of two games that start at once, one plays and the other is refused" with scenarios {
+  sittings(() => {
+    if each(true, false) { _ = sit(start).quit() }
+    games = [start, start].map(words => scenarios.start_command(words, has_terminal: true))
+    wait(1s)
+    expect games.count(game => game.exit_code() is none) == 1
+    expect games.count(game => game.exit_code() == 1) == 1
   })
 }

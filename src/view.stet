@@ -62,12 +62,18 @@ const brief_key_help: List<(Text, Text)> = [
 
 const heading = Style { color: :yellow, bold: true }
 const key_style = Style { color: :cyan, bold: true }
+const not_saved = Run { text: "Not saved", style: Style { color: :red, bold: true } }
 
 // This runs again after every key or timer, so the state changes only inside a handler.
-pub fn show(edit app: App) {
+pub fn show(edit app: App, has_save_failed: Bool = false) {
+  warnings: List<Line> = if has_save_failed { [[not_saved]] } else { [] }
   ui.with_size((columns, rows) => {
     has_room_beside = columns > 2 * rows + panel_width and rows >= panel_height
-    if has_room_beside { wide_layout(app, rows) } else { narrow_layout(app, columns, rows) }
+    if has_room_beside {
+      wide_layout(app, warnings, rows)
+    } else {
+      narrow_layout(app, warnings, columns, rows)
+    }
   })
 
   for (key, action) in bindings {
@@ -89,14 +95,15 @@ fn is_pressed_in_any_case(key: Key) -> Bool {
 }
 
 // The disk has the screen's whole height, and the words are beside it.
-fn wide_layout(app: App, rows: Size) {
+fn wide_layout(app: App, warnings: [Line], rows: Size) {
   ui.row(height: :fill, () => {
     ui.spacer()
     maze_disk(app, :fixed(2 * rows))
     ui.spacer()
     ui.column(width: :fixed(panel_width), gap: 1, () => {
       ui.column(() => {
-        ui.label("CURVED SPACE MAZE", style: heading)
+        title: List<Line> = [[Run { text: "CURVED SPACE MAZE", style: heading }]]
+        ui.styled_text((title + warnings).join([Run { text: "  " }]), wraps: false)
         for pair in status(app).chunks(2) { ui.label(pair.join("  ")) }
       })
 
@@ -112,19 +119,19 @@ fn wide_layout(app: App, rows: Size) {
 
 // The words are above and below the disk. They keep as many rows as they can need in this round, so
 // that the disk doesn't move when they change.
-fn narrow_layout(app: App, columns: Size, rows: Size) {
+fn narrow_layout(app: App, warnings: [Line], columns: Size, rows: Size) {
   status_now = status_lines(status(app), columns)
   message_now = lines.wrapped(message(app).join(" "), columns)
-  key_phrases = brief_key_help.map(((keys, job)) => key_runs(keys, " {job}"))
-  key_lines = lines.packed(key_phrases, Run { text: " " }, columns)
+  most_key_rows = key_lines(if app.has_save { [[not_saved]] } else { [] }, columns).size
   above = lines.padded(status_now, status_lines(longest_status(app), columns).size)
-  below = lines.padded(message_now, most_message_rows(app, columns)) + key_lines
+  below = lines.padded(message_now, most_message_rows(app, columns))
+    + lines.padded(key_lines(warnings, columns), most_key_rows)
   spare_rows = rows - above.size - below.size
   notice = lines.wrapped(too_small_notice, columns)
   if spare_rows < notice.size {
     // The notice gets its rows first, and the other words get what's left, from the top down.
-    top = status_now.first_items(max(rows - notice.size, 0))
-    show_lines((top + notice + message_now + key_lines).first_items(rows))
+    top = copy (warnings + status_now).first_items(max(rows - notice.size, 0))
+    show_lines((top + notice + message_now + key_lines([], columns)).first_items(rows))
     return
   }
 
@@ -141,6 +148,11 @@ fn show_lines(shown: [Line]) {
 fn status_lines(phrases: [Text], columns: Size) -> List<Line> {
   runs: List<Line> = phrases.map(text => [Run { text, style: heading }])
   lines.packed(runs, Run { text: "  ", style: heading }, columns)
+}
+
+fn key_lines(warnings: [Line], columns: Size) -> List<Line> {
+  phrases = brief_key_help.map(((keys, job)) => key_runs(keys, " {job}"))
+  lines.packed(phrases + warnings, Run { text: " " }, columns)
 }
 
 // Only the message that opens practice can be longer than a round's.

@@ -9,15 +9,18 @@ const down = "\x1b[B"
 const right = "\x1b[C"
 const left = "\x1b[D"
 
-type Player { app: App, session: ui.Session }
+type Player { app: App, session: ui.Session, has_save_failed: Bool = false }
 
 fn Player.new(size: (Int, Int) = (80, 24), seed: u64 = 1) -> Player {
   Player { app: App.new(seed), session: ui.Session.new(size) }
 }
 
 fn Player.frame(edit self) -> tui.Frame {
+  has_save_failed = @has_save_failed
   edit app = @app
-  @session.render((edit provider) => with ui.View = edit provider { show(edit app) })
+  @session.render((edit provider) => with ui.View = edit provider {
+    show(edit app, has_save_failed)
+  })
 }
 
 fn Player.screen(edit self) -> Text { @frame().text() }
@@ -504,8 +507,8 @@ fn saved_moments_of(round: Size, earlier_best: Size) -> List<App> {
   moments + [App.from_save(moments[0].to_save())]
 }
 
-fn frame_of(app: App, columns: Int, rows: Int) -> tui.Frame {
-  var player = Player { app, session: ui.Session.new((columns, rows)) }
+fn frame_of(app: App, columns: Int, rows: Int, has_save_failed: Bool = false) -> tui.Frame {
+  var player = Player { app, session: ui.Session.new((columns, rows)), has_save_failed }
   player.frame()
 }
 
@@ -520,7 +523,7 @@ const panel_keys: List<Text> = [
 ]
 
 // Expects every word, with no row ending between a number and its name or a key and its job.
-fn expect_all_words(app: App, frame: tui.Frame) {
+fn expect_all_words(app: App, frame: tui.Frame, has_save_failed: Bool) {
   round = app.game.round
   var counts: List<Text> = if round.phase is :practice {
     ["Practice"]
@@ -538,9 +541,12 @@ fn expect_all_words(app: App, frame: tui.Frame) {
   words = words_in(frame)
   in_panel = words.strip_prefix("CURVED SPACE MAZE ")
   keys = if in_panel is none { brief_keys } else { panel_keys }
-  expect (in_panel else words) == (counts + message(app) + keys).join(" ")
+  warnings: List<Text> = if has_save_failed { ["Not saved"] } else { [] }
+  phrases = counts + message(app) + keys
+  in_order = if in_panel is none { phrases + warnings } else { warnings + phrases }
+  expect (in_panel else words) == in_order.join(" ")
   rows = frame.text().lines().map(line => line.words().list().join(" "))
-  for phrase in counts + keys { expect rows.any(row => row.contains(phrase)) }
+  for phrase in counts + keys + warnings { expect rows.any(row => row.contains(phrase)) }
 }
 
 // Expects a window to have one disk throughout a round and all the words, or else the notice.
@@ -548,12 +554,15 @@ fn expect_readable(moments: [App], columns: Int, rows: Int) {
   bounds = disk_bounds(frame_of(moments[0], columns, rows))
   if columns < 30 { expect bounds is none } else if rows >= 16 { expect bounds is not none }
   for app in moments {
-    frame = frame_of(app, columns, rows)
-    expect disk_bounds(frame) == bounds
-    if bounds is none {
-      expect words_in(frame).contains(enlarge)
-    } else {
-      expect_all_words(app, frame)
+    for has_save_failed in [false, true] {
+      if has_save_failed and not app.has_save { continue }
+      frame = frame_of(app, columns, rows, has_save_failed)
+      expect disk_bounds(frame) == bounds
+      if bounds is none {
+        expect words_in(frame).contains(enlarge)
+      } else {
+        expect_all_words(app, frame, has_save_failed)
+      }
     }
   }
 }
@@ -725,4 +734,8 @@ test "a guide who was leading waits for Enter, which only sets it going again" {
   _ = player.wait(guide_pace)
   app.follow_guide()
   expect player.app.game.round == app.game.round
+}
+
+test "a window with one row beside the notice gives it to Not saved" {
+  expect words_in(frame_of(saved_game(), 40, 2, has_save_failed: true)) == "Not saved {enlarge}"
 }
