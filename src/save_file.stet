@@ -103,6 +103,7 @@ fn read_if_a_save(file: io.File) -> List<u8> {
 
 fn SaveFile.replace(edit self, path: Path, contents: [u8]) {
   name = path.name() else fail io.error(path, :is_folder)
+  if path.display().ends_with("/") { fail io.error(path, :is_folder) }
   is_new = not io.exists(path)
   if is_new { make_folders_above(path) }
   folder = match Disk.open_to_change(:path(path)) {
@@ -149,8 +150,10 @@ fn SaveFile.publish(edit self, draft: io.File, path: Path, contents: [u8]) {
 fn make_folders_above(path: Path) {
   spelled = path.encoded()
   for end, byte in spelled.bytes {
+    if byte != '/' or end == 0 { continue }
+
     // Only the folders after the last `..` are above the file.
-    if byte != '/' or end == 0 or spelled[end..].contains("/../") { continue }
+    if "/{spelled[..end]}".ends_with("/..") or spelled[end..].contains("/../") { continue }
     if Fs.mkdir_above(:path(path), end, :private) is :failed(reason) and reason is not :exists {
       fail io.error(path, reason)
     }

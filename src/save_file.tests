@@ -25,6 +25,15 @@ test "a save is made along with its folders, and nothing is left beside it" {
   expect best_in("a/b/S") == 2 and io.list_names("a/b") == ["S"]
 }
 
+test "only the folders above the save are made" {
+  io.make_folders("a")
+  _ = playing("a/../b//c/S", 1)
+  expect best_in("b/c/S") == 1
+  expect playing("d/../S", 1) fails :disk(:missing)
+  expect playing("e/", 1) fails :disk(:is_folder)
+  expect io.list_names(".") == ["a", "b"]
+}
+
 test "a save that's in use is refused by any name, until its game ends" {
   var first = playing("S", 1)
   file_details.make_symlink("S", "link")
