@@ -6,9 +6,8 @@ import ./app { App }
 import ./save { Save }
 import ./save_file { SaveFile }
 
-// A change is handed over this long after it's made, along with any that have followed it.
-const save_delay = 500ms
-const retry_delay = 1s
+// The pause after each try, so that a run of keys is saved together.
+const save_interval = 500ms
 
 // What passes between the view and the task that saves.
 pub shared port Handover = Tray {
@@ -27,24 +26,26 @@ pub type Tray {
   waiting: Save? = none,
   is_open: Bool = true,
   is_failing: Bool,
-  changed: Notify,
+  wakers: Wakers,
 }
 
-// `changed` is woken whenever either side has something new to act on.
-pub fn Tray.new(is_failing: Bool, changed: Notify) -> Tray { Tray { is_failing, changed } }
+// Each side is woken when it has something new to act on.
+pub data Wakers { saver: Notify, view: Notify }
+
+pub fn Tray.new(is_failing: Bool, wakers: Wakers) -> Tray { Tray { is_failing, wakers } }
 
 fn Tray.changes_handed(self) -> Size { @changes }
 
 fn Tray.hand(edit self, take save: Save, changes: Size) {
   (@waiting, @changes) = (save, changes)
-  @changed.wake_all()
+  @wakers.saver.wake_all()
 }
 
 fn Tray.take_waiting(edit self) -> Save? { @waiting.take() }
 
 fn Tray.close(edit self) {
   @is_open = false
-  @changed.wake_all()
+  @wakers.saver.wake_all()
 }
 
 fn Tray.is_closed(self) -> Bool { not @is_open }
@@ -54,23 +55,26 @@ fn Tray.is_idle(self) -> Bool { @is_open and @waiting is none }
 fn Tray.has_failed(self) -> Bool { @is_failing }
 
 fn Tray.set_failed(edit self, is_failing: Bool) {
-  if is_failing != @is_failing { @changed.wake_all() }
+  if is_failing != @is_failing { @wakers.view.wake_all() }
   @is_failing = is_failing
 }
 
-// The view calls this on every pass.
+// The view calls this on every pass. It quits the view if a signal has canceled it.
 pub fn hand_over_changes(app: App) {
-  if app.changes != Handover.changes_handed() and ui.every("save", save_delay) {
-    Handover.hand(app.to_save(), app.changes)
-  }
+  if app.changes != Handover.changes_handed() { Handover.hand(app.to_save(), app.changes) }
+
+  // `ui.run` handles all the keys that have piled up before it waits, which can take many seconds
+  // far from home. Saving and signals can't wait for that.
+  if not tasks.yield_now() { ui.quit() }
 }
 
 // Saves each game that's handed over, and tries again after a failure, until the view has ended.
-pub fn keep_saving(edit file: SaveFile, take first: Save, changed: Notify) {
+pub fn keep_saving(edit file: SaveFile, take first: Save, waker: Notify) {
   var latest = first
   loop {
-    timeout = if Handover.has_failed() { retry_delay } else { forever }
-    _ = changed.wait_until(timeout, () => not Handover.is_idle())
+    _ = waker.wait_until(save_interval, () => Handover.is_closed())
+    if not Handover.has_failed() { _ = waker.wait_until(forever, () => not Handover.is_idle()) }
+
     if Handover.is_closed() or tasks.is_canceled() { return }
     if Handover.take_waiting() is some(newer) { latest = newer }
     Handover.set_failed(file.try_to_store(latest) is not none)

@@ -8,7 +8,7 @@ import tasks
 import terminal
 import extra/term_ui as ui
 import ./app { App }
-import ./autosave { Handover, Tray }
+import ./autosave { Handover, Tray, Wakers }
 import ./game { Game }
 import ./save { OtherSeed, Save }
 import ./save_file { Problem, SaveFile }
@@ -65,13 +65,13 @@ fn run_and_save(start: Save, edit file: SaveFile, screen: terminal.Screen) -> (u
   // If there was no save, another game may have made one since.
   if first_problem is some(problem) and problem is :in_use | :replaced { fail problem }
 
-  changed = tasks.Notify.new()
-  with Handover = Tray.new(first_problem is not none, changed) {
+  wakers = Wakers { saver: tasks.Notify.new(), view: tasks.Notify.new() }
+  with Handover = Tray.new(first_problem is not none, wakers) {
     (_, outcome) = tasks.all(
-      () => autosave.keep_saving(edit file, start, changed),
+      () => autosave.keep_saving(edit file, start, wakers.saver),
       () => {
         var app = App.from_save(start)
-        options = ui.Options { ..screen_options, redraw_on: changed }
+        options = ui.Options { ..screen_options, redraw_on: wakers.view }
         ending = with ScreenIo = screen.io() {
           ui.run(edit app, options, (edit draft, edit provider) => with ui.View = edit provider {
             view.show(edit draft, has_save_failed: Handover.has_failed())
@@ -80,7 +80,9 @@ fn run_and_save(start: Save, edit file: SaveFile, screen: terminal.Screen) -> (u
         }
 
         Handover.close()
-        (ending, app.to_save())
+
+        // A view that quit because of a signal wasn't quit by the player.
+        (if tasks.is_canceled() { ui.Ending.interrupted } else { ending }, app.to_save())
       },
     )
 
