@@ -27,17 +27,31 @@ pub type App {
   pub readonly news: News? = none,
   glide: Glide? = none,
 }
+  // The best score never falls.
+  claim every method {
+    if (old self).best() returns before and @best() returns now { now >= before }
+  }
+
+  // No change to the game goes uncounted. `act` counts for `make`.
+  claim every method except [make] { identical(@game, old @game) or @changes > old @changes }
 
 // Starts a game that isn't saved.
 pub fn App.new(seed: u64) -> App { App { game: Game.new(seed) } }
 
 pub fn App.from_save(take save: Save) -> App {
+  claim identical(result.to_save(), old save)
+
   Save { game, earlier_best } = take save
   is_guide_waiting = game.round.is_guides_turn()
   App { game, has_save: true, earlier_best, is_guide_waiting }
 }
 
-pub fn App.to_save(self) -> Save { Save { game: @game, earlier_best: @earlier_best } }
+pub fn App.to_save(self) -> Save {
+  claim identical(result.game, @game)
+  claim if result.best() returns saved and @best() returns shown { saved == shown }
+
+  Save { game: @game, earlier_best: @earlier_best }
+}
 
 pub fn App.best(self) -> Size { max(@earlier_best, @game.score()) }
 

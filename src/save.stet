@@ -8,13 +8,34 @@ pub data Save { game: Game, earlier_best: Size = 0 }
 
 pub Save is Bytes { is_saved = true }
 
-pub fn Save.best(self) -> Size { max(@earlier_best, @game.score()) }
+pub fn Save.best(self) -> Size {
+  claim result >= @earlier_best and result >= @game.score()
+
+  max(@earlier_best, @game.score())
+}
 
 // The save holds a game with this seed, and another was asked for.
 pub data OtherSeed { seed: u64 }
 
 // Returns the game that a sitting begins with. A new one gets `any_seed` if no seed was asked for.
 pub fn opening(take found: Save?, wants_new: Bool, seed: u64?, any_seed: u64) -> Save {
+  // Only `wants_new` replaces a game, and the best score is kept either way.
+  claim if succeeds and old found is some(before) {
+    result.best() == before.best() and (wants_new or identical(result, before))
+  }
+
+  claim if succeeds and (wants_new or old found is none) {
+    result.game.round.phase is :practice and result.game.score() == 0
+  }
+
+  // A seed that's asked for is the one that's played, and only another seed is refused.
+  claim if succeeds and seed is some(wanted) { result.game.seed == wanted }
+  claim fails
+    == (not wants_new
+      and old found is some(before)
+      and seed is some(wanted)
+      and wanted != before.game.seed)
+
   kept = take found else return Save { game: Game.new(seed else any_seed) }
   if wants_new {
     return Save { game: Game.new(seed else any_seed), earlier_best: kept.best() }
