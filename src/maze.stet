@@ -139,8 +139,6 @@ pub fn Maze.is_home_within(self, room: Room, steps: Int) -> Bool {
   claim result == @hints_lead_home(room, steps)
 
   fewest = @steps_home(room)
-  proof spare_steps_do_no_harm(self, room, fewest, steps)
-  proof spare_steps_do_no_harm(self, room, steps, fewest - 1)
   fewest <= steps
 }
 

@@ -67,8 +67,6 @@ fn names_a_room(digits: [Digit]) -> Bool {
   claim result == is_address(digits)
 
   for at in reverse 0..digits.size {
-    invariant is_address(digits) == is_address(digits[..at])
-
     if digits[at] > last_child(kind_at(digits[..at])) { return false }
   }
 

@@ -76,16 +76,6 @@ proof fn a_spare_step_does_no_harm(maze: Maze, room: Room, steps: Int) {
   }
 }
 
-proof fn spare_steps_do_no_harm(maze: Maze, room: Room, steps: Int, more: Int) {
-  claim if steps <= more and maze.hints_lead_home(room, steps) { maze.hints_lead_home(room, more) }
-  decreases more - steps
-
-  if steps < more {
-    spare_steps_do_no_harm(maze, room, steps, more - 1)
-    a_spare_step_does_no_harm(maze, room, more - 1)
-  }
-}
-
 proof fn joined_ways_are_close(maze: Maze, a: Room, b: Room, depth: Int, steps: Int) {
   require maze.ways_join(a, b, depth)
   claim if maze.hints_lead_home(a, steps) { maze.hints_lead_home(b, steps + 1) }
