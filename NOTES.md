@@ -1,9 +1,8 @@
 # Notes
 
 ## Open questions about the spec
-1. What if the save changes behind a running game? For now, if it's gone, it's made again, along with its folders. If it holds anything that this sitting didn't read or write, it's left alone, even after `--new`, and the screen says "Not saved".
-2. What if there's no home folder to save in? For now, that counts as a save that can't be written.
-3. What if the last try at saving fails after Ctrl-C or a signal? For now, the reason is printed as it is after `q`, and the status stays that of the interruption.
+1. Should a retry take its points back from "Best" too? A retry is to be as if I'd never played the try, but my best score never falls (rule 13). For now, "Best" keeps them.
+2. Should a window that has room for only the notice say "retry"? For now, the notice still gets its rows first, and then "Not saved".
 
 ## Rules that must always hold
 1. Five rooms meet at every corner. Circling a pillar takes me five steps and five turns, never four.
@@ -19,6 +18,8 @@
 11. Stopping and going on changes nothing. The same keys give the same walls, chalk, hints, scores and later mazes as in one unbroken sitting.
 12. My game is only ever replaced when I ask for `--new`, and a file that isn't a whole save is never overwritten.
 13. My best score never falls.
+14. A round counts in my score only once, by its latest try.
+15. Retrying changes no later maze or walk out. They're the ones that I'd have had without it.
 
 ## Other rules that a player would notice
 - The maze has no edge.
@@ -39,16 +40,21 @@
 - A hint shows until I leave the room, and asking again before then is free. Unspent hints don't carry over.
 - Chalk is unlimited, with one mark to a room. Letters start again at A after Z.
 - Chalk at home leaves the ⌂ where it was. The letter goes in a bare cell that's at least half inside home, and is left out if there's none. Near the rim, another room's letter is left out if it falls on the ⌂.
-- A round that I give up earns nothing, and is played again at the same distance in a new maze. Enter skips the walk home.
+- A round that I give up earns nothing, and is played again at the same distance in a new maze. Enter skips the walk home. That goes for a retry too.
+- `r` retries a round from when I've found my own way home until I start the next, as often as I like, and in a later sitting too. At any other time it does nothing.
+- A retry is the same round, as it was when that try began: the same maze and walk out, no chalk or steps, the letter A next, and all of the hints. The try's points are taken back at once, and the retry earns its own, whether that's more or less.
+- Whenever `r` would work, the message says "retry". In a window that cuts the message short, "r retry" comes before the status.
 - A save keeps everything but passing news, such as "A wall is in the way."
 - A guide who was leading when I stopped waits, and the whole message is "Press Enter to go on." That Enter only sets it going again, even on the way home.
 - Stopping by `q`, Ctrl-C, SIGTERM or closing the terminal loses nothing. Being killed loses at most the last two seconds, and never leaves a broken save.
 - Only `q` prints the line that begins "Saved".
-- A saved game's status ends with "Best", the highest score of any game in that save, including this one. `--new` keeps it.
+- A saved game's status ends with "Best", the highest score that any game in that save has reached, including this one. `--new` and retries keep it.
 - `--seed N` without `--save` reads and writes no save, shows no best and prints no line, with or without `--new`.
 - With `--save`, `--seed N` goes on with a game that has that seed, and is refused for another, unless I give `--new`.
 - A save that can't be read, is empty, cut short or altered, or is another kind of file, is refused even with `--new`. So is one that a running game is using, by any name.
 - A refusal is one line on standard error, which names the save and says why, with status 1. A start that fails leaves the save as it was, and makes none.
-- If the save can't be written, I can still play. The screen says "Not saved" until a later try succeeds. If the last try fails, `q` prints the save's name and the reason on standard error, with status 1.
+- If the save can't be written, I can still play. The screen says "Not saved" until a later try succeeds. If the last try fails, `q` prints the save's name and the reason on standard error, with status 1. So do Ctrl-C and a signal, with the interruption's status.
+- Having no home folder to save in counts as a save that can't be written.
+- If the save goes missing behind a running game, it's made again, along with its folders. If it holds anything that this sitting didn't read or write, it's left alone, even after `--new`, and the screen says "Not saved".
 - "Not saved" is beside the panel's title, or else after the keys. In a window that's too small for all the words, it comes before the status.
 - Saving doesn't make the keys lag.
