@@ -288,3 +288,17 @@ pub fn Game.start_round(edit self) {
   maze = if @round.phase is :practice { @round.walker.maze } else { Maze { seed: @rng.next() } }
   @round = Round.new(number, maze, edit @rng)
 }
+
+pub fn Game.can_retry(self) -> Bool { @round.phase is :found }
+
+// Puts the round back to how it was when this try began, which takes its points back.
+pub fn Game.retry(edit self) {
+  require @can_retry()
+
+  // The walk out was planned with the numbers that came just after the maze's seed, so it needn't
+  // be saved. They're drawn from a fresh generator, which leaves `@rng` ready for the next maze.
+  maze = @round.walker.maze
+  var rng = rng_for_round(@seed, @round.number)
+  while rng.next() != maze.seed {}
+  @round = Round.new(@round.number, maze, edit rng)
+}

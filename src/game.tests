@@ -1,6 +1,10 @@
+fn Round.be_led_out(edit self) {
+  while @phase is :led_out { _ = @follow_guide() }
+}
+
 fn Game.start_search(edit self) {
   @start_round()
-  while @round.phase is :led_out { _ = @round.follow_guide() }
+  @round.be_led_out()
 }
 
 fn Round.steps_home(self) -> Size { @walker.maze.steps_home(@walker.pose.room) }
@@ -174,6 +178,83 @@ test "a seed fixes the maze and the start of each try at a round, however earlie
   for key, round in tries_in(seed, others) {
     if one.get(key) is some(same) { expect round == same }
   }
+}
+
+// Wins with a chalk mark, a hint and `detours` needless pairs of steps.
+fn Round.win_untidily(edit self, detours: Size) {
+  @be_led_out()
+  @toggle_chalk()
+  expect @spend_hint()
+  @face_home()
+  for _ in 0..detours { expect @make(:forward) and @make(:backward) }
+  @walk_home()
+}
+
+test "a retry is the round as that try began, however many tries were given up before it" (
+  seed: u64,
+  give_ups: [GiveUps; 4],
+) {
+  var game = Game.new(seed)
+  for count in give_ups {
+    for _ in 0..count {
+      game.start_search()
+      game.round.give_up()
+    }
+
+    game.start_round()
+    (start, score) = (game.round, game.score())
+    for detours in 0..3 {
+      game.round.win_untidily(detours)
+      game.retry()
+      expect game.round == start and game.score() == score
+    }
+
+    game.round.win_untidily(0)
+  }
+}
+
+test "a round counts once, by its latest try, whether that's better, worse or given up" (
+  seed: u64,
+) {
+  var game = Game.new(seed)
+  game.win_round()
+  game.start_round()
+  for (detours, points) in [(2, 75), (0, 112), (5, 50)] {
+    game.round.win_untidily(detours)
+    expect game.score() == 100 + points
+    game.retry()
+  }
+
+  game.round.be_led_out()
+  game.round.give_up()
+  game.start_search()
+  expect game.round.number == 2 and game.score() == 100
+}
+
+type Retries = Int where 0 <= it <= 2
+
+// Each try is won and retried so many times, before it's won or given up for good.
+data Try { retries: Retries, is_won: Bool }
+
+test "retrying changes no later maze, walk out or score" (seed: u64, tries: [Try; 6]) {
+  var plain = Game.new(seed), retrier = Game.new(seed)
+  for Try { retries, is_won } in tries {
+    plain.start_round()
+    retrier.start_round()
+    expect retrier.round == plain.round and retrier.score() == plain.score()
+    for _ in 0..retries {
+      retrier.round.win_untidily(1)
+      retrier.retry()
+    }
+
+    plain.round.finish(is_won)
+    retrier.round.finish(is_won)
+  }
+}
+
+fn Round.finish(edit self, is_won: Bool) {
+  @be_led_out()
+  if is_won { @walk_home() } else { @give_up() }
 }
 
 test "a saved round that breaks the rules isn't read" {
