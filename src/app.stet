@@ -4,7 +4,7 @@ import ./game { Game }
 import ./save { Save }
 import ./walker { Move }
 
-pub type Action = move(Move) | chalk | hint | give_up | carry_on
+pub type Action = move(Move) | chalk | hint | give_up | retry | carry_on
 
 // What has just happened, where the screen has something to say about it.
 pub type News = guide_moved(Move) | bumped | out_of_hints
@@ -72,6 +72,11 @@ pub fn App.act(edit self, action: Action) {
     :give_up => if @game.round.phase is :searching {
       @game.round.give_up()
       @news = none
+    }
+    :retry => if @game.can_retry() {
+      @earlier_best = @best()  // The score is about to fall, and the best never does.
+      @game.retry()
+      (@news, @glide) = (none, none)
     }
     :carry_on if @is_guide_waiting => @is_guide_waiting = false
     :carry_on => if @game.can_start_round() {

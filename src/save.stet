@@ -3,7 +3,7 @@ import bytes { Bytes }
 import crc
 import ./game { Game }
 
-// `earlier_best` is the highest score of the games that this one has replaced.
+// `earlier_best` is the highest score that has been left behind, by a new game or by a retry.
 pub data Save { game: Game, earlier_best: Size = 0 }
 
 pub Save is Bytes { is_saved = true }

@@ -38,6 +38,7 @@ const bindings: List<(Key, Action)> = [
   (:char(' '), :chalk),
   (:char('h'), :hint),
   (:char('g'), :give_up),
+  (:char('r'), :retry),
   (:enter, :carry_on),
 ]
 
@@ -250,6 +251,6 @@ table task_text(phase: Phase) -> Str {
   :practice          => "Press Enter to be led away."
   :led_out           => "Remember the way."
   :searching         => "Find your way home."
-  :found             => "Press Enter to go farther out."
+  :found             => "Press Enter to go farther, or r to retry."
   :led_home or :lost => "Press Enter to try the same distance in a new maze."
 }

@@ -120,7 +120,7 @@ test "the guide moves by itself, and keys don't disturb it" {
   expect player.press("\r").contains("Remember the way.")
   expect player.wait(guide_pace).contains("The guide ")
   while player.app.game.round.phase is :led_out {
-    _ = player.press("wwachg\r")
+    _ = player.press("wwachgr\r")
     _ = player.wait(guide_pace)
   }
 
@@ -728,7 +728,7 @@ test "a guide who was leading waits for Enter, which only sets it going again" {
   if each(true, false) { app.start_search() }
   app = app.after([:carry_on, :give_up])
   var player = Player { app: App.from_save(app.to_save()), session: ui.Session.new((80, 24)) }
-  first = player.press("wasdchg")
+  first = player.press("wasdchgr")
   expect first.contains("Press Enter to go on.") and player.wait(3s) == first
   expect not player.press("\r").contains("go on") and player.app.game.round == app.game.round
   _ = player.wait(guide_pace)
@@ -738,4 +738,144 @@ test "a guide who was leading waits for Enter, which only sets it going again" {
 
 test "a window with one row beside the notice gives it to Not saved" {
   expect words_in(frame_of(saved_game(), 40, 2, has_save_failed: true)) == "Not saved {enlarge}"
+}
+
+fn Player.expect_words(edit self, phrases: [Str]) {
+  words = words_in(@frame())
+  for phrase in phrases { expect words.contains(phrase) }
+}
+
+// Waits until the guide has left, and returns the moves that it made.
+fn Player.watch_guide(edit self) -> Text {
+  var moves = List<Text>()
+  while @app.game.round.phase is :led_out {
+    before = @pose()
+    _ = @wait(guide_pace)
+    moves.push(words_for(before, @pose()).trim_prefix("turns ").replace("steps forward", "step"))
+  }
+
+  moves.join(" ")
+}
+
+fn Player.retry(edit self) {
+  _ = @press("r")
+  _ = @watch_guide()
+}
+
+fn Player.expect_after(edit self, keys: Str, phrases: [Str]) {
+  _ = @press(keys)
+  @expect_words(phrases)
+}
+
+// With seed 7, this is the guide's first walk, and these are the shortest ways home.
+const first_walk = "right step left step left step right step left step"
+const round_1_home = "ddwdwwaw"
+const round_2_home = "ddwwawawww"
+
+test "r takes the points back and repeats the walk, and the short way then earns more" {
+  var player = Player.new(seed: 7)
+  opening = player.press("\r")
+  _ = player.watch_guide()
+  player.finish_glide()
+  left_alone = cells_in(player.frame())
+  player.expect_after("ddwswdwwaw", ["Home in 6 steps! You earn 66 points.", "retry"])
+  player.expect_after("r", ["Round 1", "Score 0", "Steps 0"])
+  expect player.screen() == opening and player.watch_guide() == first_walk
+  player.finish_glide()
+  expect cells_in(player.frame()) == left_alone
+  player.expect_after(round_1_home, ["Home in 4 steps! You earn 100 points.", "Score 100"])
+}
+
+test "a retry that earns less is the one that counts" {
+  var player = Player.new(seed: 7)
+  player.start_search()
+  player.expect_after(round_1_home, ["Score 100"])
+  player.retry()
+  player.expect_after("ddwswdwwaw", ["Score 66"])
+  player.start_search()
+  player.expect_words(["Round 2", "Par 6"])
+  player.expect_after(round_2_home, ["Score 216"])
+}
+
+test "a retry has all its hints and no chalk, and starts again at A" {
+  var player = Player.new(seed: 7)
+  player.start_search()
+  player.expect_after("ddwchdwwaw", ["Score 66", "Hints 2"])
+  player.retry()
+  player.expect_words(["Hints 3"])
+  expect not player.press("ddw").contains("Your chalk")
+  player.expect_after("c", ["Your chalk mark A is here."])
+  player.expect_after("dwwaw", ["Score 100"])
+}
+
+test "round 2 can be retried again and again, and round 3 is unchanged" {
+  var player = Player.new(seed: 7)
+  player.start_search()
+  _ = player.press(round_1_home)
+  player.start_search()
+  player.expect_after(round_2_home, ["Score 250"])
+  for _ in 0..2 {
+    player.retry()
+    player.expect_words(["Round 2", "Score 100", "Par 6", "Hints 4"])
+    player.expect_after(round_2_home, ["Score 250"])
+  }
+
+  player.start_search()
+  player.expect_after("ddwdwdwdwawdwdwaw", ["Round 3", "Score 450"])
+}
+
+test "a retry that's given up earns nothing, and the try in the new maze can be retried" {
+  var player = Player.new(seed: 7)
+  player.start_search()
+  _ = player.press(round_1_home)
+  player.retry()
+  _ = player.press("g")
+  while player.app.game.round.is_guides_turn() { _ = player.wait(guide_pace) }
+  player.expect_words(["Score 0", "The guide has led you home."])
+  led_home = player.screen()
+  expect player.press("r") == led_home
+  for key in ["\r", "r"] {
+    _ = player.press(key)
+    expect player.watch_guide() == "right step right step right step step right step"
+    player.expect_after("ddwawawdw", ["Score 100"])
+  }
+}
+
+test "r does nothing in practice, while the guide leads or during a search" {
+  var player = Player.new(seed: 7)
+  player.expect_after("wcr", ["Your chalk mark A is here."])
+  _ = player.press("\r")
+  _ = player.wait(guide_pace)
+  player.expect_after("r", ["The guide turns right."])
+  expect "right {player.watch_guide()}" == first_walk
+  player.expect_after("ddwr", ["Steps 1"])
+  player.expect_after("dwwaw", ["Score 100"])
+}
+
+test "r works just after a win, and that's just when the screen says retry" {
+  for app in moments_of(0) + saved_moments_of(each(1, 3), 0) {
+    (before, screen, _) = outcome(app, 'x')
+    is_won = before.phase is :found
+    expect screen.contains("retry") == is_won
+    expect frame_of(app, 80, 24).text().contains("retry") == is_won
+    (after, next_screen, _) = outcome(app, 'r')
+    if is_won {
+      expect after.phase is :led_out
+    } else {
+      expect (after, next_screen) == (before, screen)
+    }
+  }
+}
+
+test "a retry lowers the score and not the best, and leaves the disk where it was" {
+  var player = Player { app: saved_game(), session: ui.Session.new(each((80, 24), (30, 16))) }
+  player.start_search()
+  bounds = disk_bounds(player.frame())
+  player.expect_after("ddwswdwwaw", ["Score 66", "Best 66"])
+  for (best, keys, score) in [(66, round_1_home, 100), (100, "ddwswdwwaw", 66)] {
+    player.retry()
+    player.expect_words(["Score 0", "Best {best}"])
+    expect disk_bounds(player.frame()) == bounds
+    player.expect_after(keys, ["Score {score}", "Best 100"])
+  }
 }
