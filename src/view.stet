@@ -130,8 +130,16 @@ fn narrow_layout(app: App, warnings: [Line], columns: Size, rows: Size) {
   spare_rows = rows - above.size - below.size
   notice = lines.wrapped(too_small_notice, columns)
   if spare_rows < notice.size {
+    // The message ends by offering a retry, so that's said earlier if it would be cut off.
+    is_message_cut = warnings.size + status_now.size + notice.size + message_now.size > rows
+    offers: List<Line> = if is_message_cut and app.game.can_retry() {
+      [key_runs("r", " retry")]
+    } else {
+      []
+    }
+
     // The notice gets its rows first, and the other words get what's left, from the top down.
-    top = copy (warnings + status_now).first_items(max(rows - notice.size, 0))
+    top = copy (warnings + offers + status_now).first_items(max(rows - notice.size, 0))
     show_lines((top + notice + message_now + key_lines([], columns)).first_items(rows))
     return
   }

@@ -879,3 +879,18 @@ test "a retry lowers the score and not the best, and leaves the disk where it wa
     player.expect_after(keys, ["Score {score}", "Best 100"])
   }
 }
+
+test "a small window says retry once, if it has a row left after the notice and Not saved" {
+  (columns, notice_rows) = each((7, 6), (12, 4), (20, 2), (30, 2), (40, 1), (80, 1))
+  has_save_failed = each(false, true)
+  var searcher = saved_game()
+  searcher.start_search()
+  var winner = copy searcher
+  winner.walk_home()
+  for rows in notice_rows..=notice_rows + 24 {
+    has_row_left = rows > notice_rows + (if has_save_failed { 1 } else { 0 })
+    words = words_in(frame_of(winner, columns, rows, has_save_failed))
+    expect words.count("retry") == (if has_row_left { 1 } else { 0 })
+    expect not words_in(frame_of(searcher, columns, rows, has_save_failed)).contains("retry")
+  }
+}
