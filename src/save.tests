@@ -50,6 +50,23 @@ test "a save that the first version wrote still reads" {
   expect Save.from_bytes(contents).to_bytes() == sample().to_bytes()
 }
 
+// The version before retries wrote this, with seed 7. Round 1 was given up once, and then won.
+const first_version_win = "Q3VydmVkIFNwYWNlIE1hemUgc2F2ZQoqUa1JrriDPIJyME6VAISiDfo2MK3p7GQf"
+  + "Z75bl/4TJDcfm9hD5f6PMKofGe9CqTfUW+Ef9BX9lQOKhSkAiHBCG1N2a52AVY0BnXjoZ+7gAAGD"
+  + "RxwBnWOngensH+TFgg5pO2sWCYKHBR/bQACC6d9f4QBgBMBgH2AH"
+
+test "a round that was won in the first version can be retried" {
+  var unbroken = App.new(7)
+  unbroken.act(:carry_on)
+  while unbroken.game.round.is_guides_turn() { unbroken.follow_guide() }
+  for action in [Action.give_up, :carry_on] { unbroken.act(action) }
+
+  contents = codec.from_base64(first_version_win) else panic("it's base64")
+  var app = App.from_save(Save.from_bytes(contents))
+  app.act(:retry)
+  expect app.to_save().to_bytes() == Save { game: unbroken.game, earlier_best: 100 }.to_bytes()
+}
+
 test "a save that's cut short, added to or has any bit changed is refused" {
   whole = sample().to_bytes()
   expect Save.from_bytes(whole + [0]) fails :altered
@@ -80,12 +97,13 @@ test "stopping after every event changes nothing, in this round or later ones" (
   events: List<Event>,
 ) {
   win = List.filled(12, Event.guide_moves) + List.filled(12, Event.step_home)
-  next = [Event.press(:carry_on)]
+  (next, retry) = ([Event.press(:carry_on)], [Event.press(:retry)])
   var unbroken = App.new(seed), broken = App.new(seed)
-  for event in events.first_items(60) + next + win + next + win + next {
+  for event in events.first_items(60) + next + win + retry + win + next + win + next {
     unbroken.apply(event)
     broken.apply(event)
     broken = broken.after_a_stop()
     expect broken.game.round == unbroken.game.round and broken.game.score() == unbroken.game.score()
+    expect broken.best() == unbroken.best()
   }
 }

@@ -36,6 +36,11 @@ fn Sitting.disk(edit self) -> List<Cell> {
     .filter(cell => cell.column < panel_column and (cell.glyph, cell.style) != (' ', tui.Style {}))
 }
 
+fn Sitting.disk_at_rest(edit self) -> List<Cell> {
+  wait(1s)
+  @disk()
+}
+
 // Returns the panel's words, with one space between each two.
 fn Sitting.panel(edit self) -> Text {
   var text = ""
@@ -153,6 +158,30 @@ test "the score goes on, and --new keeps the best" with scenarios {
     expect not sit("{go_on} --new").quit().contains("seed 7.")
     var last = sit(go_on)
     last.press("", "Practice Best 250")
+  })
+}
+
+test "a win can be retried in a later sitting, and the retry is saved with the best"
+    with scenarios {
+  set_time_limit(120s)
+  sittings(() => {
+    var first = sit(start)
+    first.be_led_out()
+    disk = first.disk_at_rest()
+    first.press("ddwdwwaw", "Score 100")
+    _ = first.quit()
+    var second = sit(go_on)
+    second.press("", "retry")
+    second.press("r", "Round 1 Score 0 Steps 0 Par 4 Hints 3 Best 100")
+    second.kill_after(1750ms)
+    var third = sit(go_on)
+    third.press("r", "Score 0 Steps 0 Par 4 Hints 3 Best 100 Press Enter to go on.")
+    third.be_led_out()
+    expect third.disk_at_rest() == disk
+    third.press("ddwswdwwaw", "Score 66 Steps 6 Par 4 Hints 3 Best 100")
+    expect third.quit() == "Saved round 1, score 66, seed 7. Use --new to start over.\n"
+    var last = sit("{start} --new")
+    last.press("", "Practice Best 100")
   })
 }
 
