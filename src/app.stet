@@ -59,6 +59,15 @@ pub fn App.is_guide_leading(self) -> Bool { @game.round.is_guides_turn() and not
 
 // An action that doesn't fit the moment, such as a step while the guide is leading, does nothing.
 pub fn App.act(edit self, action: Action) {
+  // A round is retried just when the player has found the way home.
+  claim if action is :retry {
+    if old @game.round.phase is :found {
+      @game.round.phase is :led_out and @game.round.number == old @game.round.number
+    } else {
+      identical(@game, old @game)
+    }
+  }
+
   @changes += 1
   match action {
     :move(move) => if @game.round.is_players_turn() { @make(move) }

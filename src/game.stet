@@ -294,6 +294,15 @@ pub fn Game.can_retry(self) -> Bool { @round.phase is :found }
 // Puts the round back to how it was when this try began, which takes its points back.
 pub fn Game.retry(edit self) {
   require @can_retry()
+  claim @round.number == old @round.number and @round.walker.maze == old @round.walker.maze
+  claim @round.phase is :led_out and @round.walker.pose.room.is_home()
+  claim identical(@round.chalk, Chalk.new()) and @round.steps == 0 and @round.hints_spent == 0
+  claim if (old self).score() returns before and (old @round).points() returns earned {
+    @score() == before - earned
+  }
+
+  // Neither the earlier rounds' points nor the numbers that later mazes come from are touched.
+  claim identical(self, Game { ..old self, round: @round })
 
   // The walk out was planned with the numbers that came just after the maze's seed, so it needn't
   // be saved. They're drawn from a fresh generator, which leaves `@rng` ready for the next maze.
