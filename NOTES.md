@@ -1,8 +1,7 @@
 # Notes
 
 ## Open questions about the spec
-1. Should a retry take its points back from "Best" too? A retry is to be as if I'd never played the try, but my best score never falls (rule 13). For now, "Best" keeps them.
-2. Should a window that has room for only the notice say "retry"? For now, the notice still gets its rows first, and then "Not saved".
+None.
 
 ## Rules that must always hold
 1. Five rooms meet at every corner. Circling a pillar takes me five steps and five turns, never four.
@@ -17,7 +16,7 @@
 10. Chalk never hides a ⌂ that I'd have seen without it.
 11. Stopping and going on changes nothing. The same keys give the same walls, chalk, hints, scores and later mazes as in one unbroken sitting.
 12. My game is only ever replaced when I ask for `--new`, and a file that isn't a whole save is never overwritten.
-13. My best score never falls.
+13. My best score never falls. It keeps the points that a retry takes back.
 14. A round counts in my score only once, by its latest try.
 15. Retrying changes no later maze or walk out. They're the ones that I'd have had without it.
 
@@ -27,7 +26,7 @@
 - Home has four doors, and its four pillars can always be circled.
 - One straight corridor leads out from home forever, and practice starts facing along it.
 - Corridors tend to curve around home, and the maze has loops as well as dead ends.
-- A room keeps its color, and has a different one from its neighbors if the terminal has 256 colors.
+- A room keeps its color, and has a different one from its neighbors if the terminal has 256 colors. Toward the rim, neighbors may fade to the same color.
 - Toward the rim, first the doors' dots and then the walls are left out. Walls are whole until the last two columns.
 - Below 30 columns, or if the words leave no room for a disk of 14 by 7 cells, a notice takes the disk's place. It wraps, and gets its rows first. The status, the message and the keys get what's left, in that order. The keys still work.
 - A number stays on the same row as its name, and a key on the same row as what it does.
@@ -43,7 +42,7 @@
 - A round that I give up earns nothing, and is played again at the same distance in a new maze. Enter skips the walk home. That goes for a retry too.
 - `r` retries a round from when I've found my own way home until I start the next, as often as I like, and in a later sitting too. At any other time it does nothing.
 - A retry is the same round, as it was when that try began: the same maze and walk out, no chalk or steps, the letter A next, and all of the hints. The try's points are taken back at once, and the retry earns its own, whether that's more or less.
-- Whenever `r` would work, the message says "retry". In a window that cuts the message short, "r retry" comes before the status.
+- Whenever `r` would work, the message says "retry". In a window that cuts the message short, "r retry" comes before the status. A window that's under 7 columns, or has room for only the notice and any "Not saved", needn't say it.
 - A save keeps everything but passing news, such as "A wall is in the way."
 - A guide who was leading when I stopped waits, and the whole message is "Press Enter to go on." That Enter only sets it going again, even on the way home.
 - Stopping by `q`, Ctrl-C, SIGTERM or closing the terminal loses nothing. Being killed loses at most the last two seconds, and never leaves a broken save.
