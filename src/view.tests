@@ -745,10 +745,10 @@ fn Player.expect_words(edit self, phrases: [Str]) {
   for phrase in phrases { expect words.contains(phrase) }
 }
 
-// Waits until the guide has left, and returns the moves that it made.
+// Waits until the guide has finished, and returns the moves that it made.
 fn Player.watch_guide(edit self) -> Text {
   var moves = List<Text>()
-  while @app.game.round.phase is :led_out {
+  while @app.game.round.is_guides_turn() {
     before = @pose()
     _ = @wait(guide_pace)
     moves.push(words_for(before, @pose()).trim_prefix("turns ").replace("steps forward", "step"))
@@ -893,4 +893,54 @@ test "a small window says retry once, if it has a row left after the notice and 
     expect words.count("retry") == (if has_row_left { 1 } else { 0 })
     expect not words_in(frame_of(searcher, columns, rows, has_save_failed)).contains("retry")
   }
+}
+
+fn Player.resize(edit self, size: (Int, Int)) {
+  @session.resize(size)
+  _ = @screen()
+}
+
+// Unlike `wait`, this lets a timer come round many times.
+fn Player.idle(edit self, seconds: Size) {
+  for _ in 0..5 * seconds { _ = @wait(200ms) }
+}
+
+test "the guide doesn't set out until the window is large enough for the maze" {
+  var player = Player.new((80, 10), 7)
+  _ = player.press("\r")
+  player.idle(12)
+  player.expect_words(["{enlarge} Remember the way. ↑↓"])
+  player.resize((80, 24))
+  expect player.pose().room.is_home() and player.watch_guide() == first_walk
+  player.expect_after(round_1_home, ["You earn 100 points."])
+}
+
+test "the guide stops while the window is too small, on the way out and on the way home" {
+  var player = Player.new(seed: 7)
+  _ = player.press("\r")
+  for _ in 0..4 { _ = player.wait(guide_pace) }
+  player.resize((29, 24))
+  player.idle(6)
+  player.resize((80, 24))
+  expect player.watch_guide() == "left step right step left step"
+  player.resize((20, 4))
+  _ = player.press("g")
+  player.idle(8)
+  player.resize((80, 24))
+  expect player.watch_guide() == "right right step right step step left step"
+}
+
+test "a waiting guide needs just one Enter, which can be pressed while the maze is hidden" {
+  var app = saved_game().after([:carry_on])
+  for _ in 0..4 { app.follow_guide() }
+  var player = Player { app: App.from_save(app.to_save()), session: ui.Session.new((80, 10)) }
+  player.idle(1)
+  player.resize((80, 24))
+  player.idle(3)
+  player.expect_words(["Press Enter to go on."])
+  player.resize((80, 10))
+  _ = player.press("\r")
+  player.idle(6)
+  player.resize((80, 24))
+  expect player.watch_guide() == "left step right step left step"
 }
