@@ -944,3 +944,31 @@ test "a waiting guide needs just one Enter, which can be pressed while the maze 
   player.resize((80, 24))
   expect player.watch_guide() == "left step right step left step"
 }
+
+// The window may change and a key may be pressed. Up to 1,275 ms then pass, either after the view
+// has been drawn or, if the program is busy, before.
+data Spell { size: (Columns, Rows)?, key: u8?, fives_of_ms: u8, is_busy: Bool }
+
+test "the guide moves only once the maze has been on the screen for a whole pause" (
+  spells: List<Spell>,
+  is_going_home: Bool,
+) {
+  var player = Player.new((40, 16), 7)
+  if is_going_home { player.app.start_search() }
+  _ = player.press(if is_going_home { "g" } else { "\r" })
+  var seen_for = 0s
+  for spell in spells.first_items(20) {
+    if spell.key is some(key) {
+      player.session.send_event(:key(bindings[key % bindings.size].0, :plain))
+      _ = player.screen()
+    }
+
+    before = player.app.game.round
+    if spell.size is some((columns, rows)) { player.session.resize((columns, rows)) }
+    if not spell.is_busy { _ = player.screen() }
+    time = 5ms * Int(spell.fives_of_ms)
+    _ = player.wait(time)
+    seen_for = if disk_bounds(player.frame()) is none { 0s } else { seen_for + time }
+    if seen_for < 800ms { expect player.app.game.round == before }
+  }
+}
