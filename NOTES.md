@@ -19,6 +19,7 @@ None.
 13. My best score never falls. It keeps the points that a retry takes back.
 14. A round counts in my score only once, by its latest try.
 15. Retrying changes no later maze or walk out. They're the ones that I'd have had without it.
+16. The guide never moves while I can't see the maze.
 
 ## Other rules that a player would notice
 - The maze has no edge.
@@ -35,6 +36,7 @@ None.
 - With `--seed`, each try at a round has the same maze and the same walk out, however earlier rounds went.
 - Practice has no hints, and earns nothing.
 - While the guide leads, the keys for moving, chalk and hints do nothing.
+- While the notice takes the disk's place, the guide makes no move, out or home. Once the disk is back, it goes on by itself after a full pause, unless it's still waiting for Enter.
 - Turning and walking into a wall cost nothing.
 - A hint shows until I leave the room, and asking again before then is free. Unspent hints don't carry over.
 - Chalk is unlimited, with one mark to a room. Letters start again at A after Z.

@@ -354,7 +354,7 @@ test "the save is never two seconds behind keys that keep coming, and an idle ga
 test "the guide's moves are saved without a key being pressed" with scenarios {
   sittings(() => {
     game = sit(start)
-    game.process.resize(20, 4)
+    game.process.resize(30, 16)
     game.process.type_text("\r")
     game.kill_after(30s)
     var again = sit(go_on)

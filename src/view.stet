@@ -68,13 +68,10 @@ const not_saved = Run { text: "Not saved", style: Style { color: :red, bold: tru
 // This runs again after every key or timer, so the state changes only inside a handler.
 pub fn show(edit app: App, has_save_failed: Bool = false) {
   warnings: List<Line> = if has_save_failed { [[not_saved]] } else { [] }
-  ui.with_size((columns, rows) => {
-    has_room_beside = columns > 2 * rows + panel_width and rows >= panel_height
-    if has_room_beside {
-      wide_layout(app, warnings, rows)
-    } else {
-      narrow_layout(app, warnings, columns, rows)
-    }
+  var is_disk_showing = false
+  lay_out(app, warnings, width => {
+    maze_disk(app, width)
+    is_disk_showing = true
   })
 
   for (key, action) in bindings {
@@ -85,7 +82,10 @@ pub fn show(edit app: App, has_save_failed: Bool = false) {
   if app.lag() is not none and ui.every("glide", frame_time) { app.next_frame() }
 
   // The timer is named after the phase, so that each of the guide's walks begins with a full pause.
-  if app.is_guide_leading() and ui.every(app.game.round.phase.name, guide_pace) {
+  // It's dropped while the disk is hidden, so there's a full pause after that too.
+  if is_disk_showing
+      and app.is_guide_leading()
+      and ui.every(app.game.round.phase.name, guide_pace) {
     app.follow_guide()
   }
 }
@@ -95,11 +95,23 @@ fn is_pressed_in_any_case(key: Key) -> Bool {
   ui.is_pressed(key) or (key is :char(small) and ui.is_pressed(:char(unicode.upper_char(small))))
 }
 
+// Shows the words, and calls `show_disk` with the disk's width if there's room for it.
+fn lay_out(app: App, warnings: [Line], show_disk: fn(ui.Length)) {
+  ui.with_size((columns, rows) => {
+    has_room_beside = columns > 2 * rows + panel_width and rows >= panel_height
+    if has_room_beside {
+      wide_layout(app, warnings, rows, show_disk)
+    } else {
+      narrow_layout(app, warnings, columns, rows, show_disk)
+    }
+  })
+}
+
 // The disk has the screen's whole height, and the words are beside it.
-fn wide_layout(app: App, warnings: [Line], rows: Size) {
+fn wide_layout(app: App, warnings: [Line], rows: Size, show_disk: fn(ui.Length)) {
   ui.row(height: :fill, () => {
     ui.spacer()
-    maze_disk(app, :fixed(2 * rows))
+    show_disk(:fixed(2 * rows))
     ui.spacer()
     ui.column(width: :fixed(panel_width), gap: 1, () => {
       ui.column(() => {
@@ -120,7 +132,7 @@ fn wide_layout(app: App, warnings: [Line], rows: Size) {
 
 // The words are above and below the disk. They keep as many rows as they can need in this round, so
 // that the disk doesn't move when they change.
-fn narrow_layout(app: App, warnings: [Line], columns: Size, rows: Size) {
+fn narrow_layout(app: App, warnings: [Line], columns: Size, rows: Size, show_disk: fn(ui.Length)) {
   status_now = status_lines(status(app), columns)
   message_now = lines.wrapped(message(app).join(" "), columns)
   most_key_rows = key_lines(if app.has_save { [[not_saved]] } else { [] }, columns).size
@@ -146,7 +158,7 @@ fn narrow_layout(app: App, warnings: [Line], columns: Size, rows: Size) {
 
   has_disk = columns >= fewest_columns and spare_rows >= disk.fewest_rows
   show_lines(above)
-  if has_disk { maze_disk(app, :fill) } else { show_lines(lines.centered(notice, spare_rows)) }
+  if has_disk { show_disk(:fill) } else { show_lines(lines.centered(notice, spare_rows)) }
   show_lines(below)
 }
 

@@ -98,7 +98,7 @@ fn words_for(before: Pose, after: Pose) -> Str {
 test "the guide says what it has just done, on the way out and on the way home" {
   var said = Set<Text>()
   for seed in 1..=4 {
-    var player = Player.new((40, 12), u64(seed))
+    var player = Player.new((40, 16), u64(seed))
     for (key, phase) in [("\r", Phase.led_out), ("g", :led_home)] {
       _ = player.press(key)
       loop {
@@ -260,7 +260,7 @@ test "the hint's arrow and words point to a room nearer home, whichever way the 
 }
 
 test "chalk works in a round too, and its letters start again after Z" {
-  var player = Player.new((40, 12))
+  var player = Player.new((40, 16))
   player.start_search()
   for letter in "ABCDEFGHIJKLMNOPQRSTUVWXYZA".chars {
     expect player.press("c").contains("Your chalk mark {letter} is here.")
