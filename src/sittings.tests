@@ -3,12 +3,14 @@ import io
 import extra/tui
 import server/scenarios { HostProcess, main_host, read_file_bytes, wait, write_file }
 import ./cells { Cell, cells_in }
+import ./game { Game }
 import ./main as program
 import ./save { Save }
 
 const start = "--save games/S --seed 7"
 const go_on = "--save games/S"
 const panel_column = 48
+const leave_screen = "\x1b[?1049l"
 
 fn sittings(scene: fn()) {
   scenarios.run(program.main, autostart: false, settings: ["HOME=/home/me"], scene)
@@ -76,8 +78,9 @@ fn Sitting.be_led_out(edit self) {
 // Returns what was printed on the ordinary screen.
 fn Sitting.ending(self, status: Int) -> Text {
   expect @process.wait_for_exit(5s) == status
-  (_, printed) = @process.terminal_output().cut_text("\x1b[?1049l")
-  (printed else panic("it kept the screen")).replace("\r\n", "\n")
+  screens = @process.terminal_output().split_text(leave_screen).list()
+  expect screens.size > 1
+  screens[screens.size - 1].replace("\r\n", "\n")
 }
 
 fn Sitting.quit(self, keys_first: Str = "") -> Text {
@@ -329,9 +332,11 @@ test "a game whose save can't be written at the start is played, and saved once 
   })
 }
 
-fn saved_steps() -> Size {
-  Save.from_bytes(read_file_bytes("games/S") else panic("there's no save")).game.round.walker.steps
+fn saved() -> Game {
+  Save.from_bytes(read_file_bytes("games/S") else panic("there's no save")).game
 }
+
+fn saved_steps() -> Size { saved().round.walker.steps }
 
 test "the save is never two seconds behind keys that keep coming, and an idle game writes nothing"
     with scenarios {
@@ -379,5 +384,62 @@ test "of two games that start at once, one plays and the other is refused" with 
     wait(1s)
     expect games.count(game => game.exit_code() is none) == 1
     expect games.count(game => game.exit_code() == 1) == 1
+  })
+}
+
+// Presses Ctrl-Z. A simulated process doesn't stop itself, so it's stopped as it leaves the screen.
+fn Sitting.suspend(self, keys_first: Str = "") {
+  times_left = @process.terminal_output().count(leave_screen)
+  @process.type_text("{keys_first}\x1a")
+  for _ in 0..1000 {
+    wait(10ms)
+    if @process.terminal_output().count(leave_screen) > times_left { return @process.signal(:stop) }
+  }
+
+  panic("it didn't suspend")
+}
+
+fn Sitting.resume(self) {
+  @process.signal(:cont)
+  wait(250ms)
+}
+
+test "Ctrl-Z saves before it suspends, and the save stays in use" with scenarios {
+  sittings(() => {
+    first = sit(start)
+    if each(true, false) {
+      first.suspend("wc")
+    } else {
+      for key in ["w", "c"] {
+        first.process.type_text(key)
+        wait(50ms)
+      }
+
+      first.suspend()
+    }
+
+    expect_refusal(go_on, "another game")
+    first.kill_after(3s)
+    var second = sit(go_on)
+    second.press("", "Your chalk mark A is here.")
+    _ = second.quit("s")
+    expect saved().round.walker.pose.room.is_home()
+  })
+}
+
+test "Ctrl-Z suspends a game that can't be saved, which then says so" with scenarios {
+  sittings(() => {
+    var game = sit(start)
+    wait(1s)
+    block_folder()
+    game.suspend("wc")
+    game.resume()
+    game.press("", "Not saved Practice Best 0 Your chalk mark A is here.")
+    put_folder_back()
+    game.suspend()
+    expect saved_steps() == 1
+    game.resume()
+    expect not game.panel().contains("Not saved")
+    expect game.quit().starts_with("Saved practice")
   })
 }
