@@ -2,6 +2,7 @@
 import io
 import extra/tui
 import server/scenarios { HostProcess, main_host, read_file_bytes, wait, write_file }
+import ./app { Action, App }
 import ./cells { Cell, cells_in }
 import ./game { Game }
 import ./main as program
@@ -441,5 +442,36 @@ test "Ctrl-Z suspends a game that can't be saved, which then says so" with scena
     game.resume()
     expect not game.panel().contains("Not saved")
     expect game.quit().starts_with("Saved practice")
+  })
+}
+
+table Press | key: Str | action: Action? {
+  step      | "w"      | some(:move(:forward))
+  turn      | "d"      | some(:move(:turn_right))
+  chalk     | "c"      | some(:chalk)
+  suspend   | "\x1a"   | none
+}
+
+// The pauses are up to 765 ms, so that Ctrl-Z comes before, during and after the usual saves.
+test "a suspended game has saved all that I did, however the keys and the saves were timed" (
+  presses: List<(Press, u8)>,
+  is_disk_slow: Bool,
+) with scenarios {
+  sittings(() => {
+    game = sit(start)
+    game.process.resize(20, 4)
+    if is_disk_slow { scenarios.set_disk_fault(:slow(200ms), optional: true) }
+    var unsaved = App.new(7)
+    for (press, pause) in presses.first_items(12) + [(Press.suspend, u8(0))] {
+      wait(3ms * Int(pause))
+      if press.action is some(action) {
+        game.process.type_text(press.key)
+        unsaved.act(action)
+      } else {
+        game.suspend()
+        expect saved().round == unsaved.game.round
+        game.resume()
+      }
+    }
   })
 }
