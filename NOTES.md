@@ -20,6 +20,7 @@ None.
 14. A round counts in my score only once, by its latest try.
 15. Retrying changes no later maze or walk out. They're the ones that I'd have had without it.
 16. The guide never moves while I can't see the maze.
+17. A suspended game has saved all that I did, if it has a save that can be written.
 
 ## Other rules that a player would notice
 - The maze has no edge.
@@ -48,6 +49,7 @@ None.
 - A save keeps everything but passing news, such as "A wall is in the way."
 - A guide who was leading when I stopped waits, and the whole message is "Press Enter to go on." That Enter only sets it going again, even on the way home.
 - Stopping by `q`, Ctrl-C, SIGTERM or closing the terminal loses nothing. Being killed loses at most the last two seconds, and never leaves a broken save.
+- Ctrl-Z tries to save, and then suspends even if that failed. The screen then says "Not saved" after `fg`. A suspended game's save stays in use.
 - Only `q` prints the line that begins "Saved".
 - A saved game's status ends with "Best", the highest score that any game in that save has reached, including this one. `--new` and retries keep it.
 - `--seed N` without `--save` reads and writes no save, shows no best and prints no line, with or without `--new`.

@@ -8,7 +8,7 @@ import tasks
 import terminal
 import extra/term_ui as ui
 import ./app { App }
-import ./autosave { Handover, Tray, Wakers }
+import ./autosave { Handover, SavingScreen, Tray, Wakers }
 import ./game { Game }
 import ./save { OtherSeed, Save }
 import ./save_file { Problem, SaveFile }
@@ -73,10 +73,12 @@ fn run_and_save(start: Save, edit file: SaveFile, screen: terminal.Screen) -> (u
         var app = App.from_save(start)
         options = ui.Options { ..screen_options, redraw_on: wakers.view }
         ending = with ScreenIo = screen.io() {
-          ui.run(edit app, options, (edit draft, edit provider) => with ui.View = edit provider {
-            view.show(edit draft, has_save_failed: Handover.has_failed())
-            autosave.hand_over_changes(draft)
-          })
+          with ScreenIo = SavingScreen { waker: wakers.view } {
+            ui.run(edit app, options, (edit draft, edit provider) => with ui.View = edit provider {
+              view.show(edit draft, has_save_failed: Handover.has_failed())
+              autosave.hand_over_changes(draft)
+            })
+          }
         }
 
         Handover.close()
