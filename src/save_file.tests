@@ -132,3 +132,15 @@ test "a power cut at any step of a save leaves the old one or the new" {
   best = best_in("S")
   expect best == 2 or (best == 1 and not is_stored)
 }
+
+test "a link into a missing folder says so and makes none, and is saved through once it's there" {
+  file_details.make_symlink("missing/real", "S")
+  var file = SaveFile.new(some("S"))
+  expect file.load() is none
+  expect file.store(game_with_best(1)) fails :disk(:missing)
+  expect io.list_names(".") == ["S"]
+  io.make_folders("missing")
+  file.store(game_with_best(2))
+  _ = take file
+  expect best_in("missing/real") == 2 and file_details.link_target("S") == "missing/real".bytes
+}

@@ -1,4 +1,5 @@
 // These tests run the real main as processes that share a simulated disk.
+import file_details
 import io
 import extra/tui
 import server/scenarios { HostProcess, main_host, read_file_bytes, wait, write_file }
@@ -442,6 +443,37 @@ test "Ctrl-Z suspends a game that can't be saved, which then says so" with scena
     game.resume()
     expect not game.panel().contains("Not saved")
     expect game.quit().starts_with("Saved practice")
+  })
+}
+
+test "a save that links into a missing folder says so, until the folder is made" with scenarios {
+  sittings(() => {
+    main_host().run_function(() => {
+      io.make_folders("games")
+      file_details.make_symlink("missing/real", "games/S")
+    })
+
+    var first = sit(start)
+    first.press("wc", "Not saved")
+    screen = (first.disk_at_rest(), first.panel())
+    first.suspend()
+    first.resume()
+    expect (first.disk(), first.panel()) == screen
+    first.process.type_text("q")
+    expect first.ending(1) == "curved-maze: can't save to games/S: no such file or folder\n"
+    expect not main_host().edit_disk(disk => disk.is_folder("games/missing"))
+
+    var second = sit(start)
+    second.press("wc", "Not saved")
+    main_host().run_function(() => io.make_folders("games/missing"))
+    wait(2s)
+    expect not second.panel().contains("Not saved") and second.quit().starts_with("Saved")
+    main_host().run_function(() => {
+      expect file_details.link_target("games/S") == "missing/real".bytes
+    })
+
+    var third = sit(go_on)
+    third.press("", "Your chalk mark A is here.")
   })
 }
 
