@@ -144,3 +144,49 @@ test "a link into a missing folder says so and makes none, and is saved through 
   _ = take file
   expect best_in("missing/real") == 2 and file_details.link_target("S") == "missing/real".bytes
 }
+
+// What's in the way of a save at place/folder/S.
+table Obstacle   | reason: FsError {
+  no_folder      | :missing
+  no_place       | :missing
+  file_as_folder | :not_folder
+  shut_folder    | :denied
+  shut_place     | :denied
+  fixed_folder   | :denied
+  fixed_file     | :denied
+  full_disk      | :full
+}
+
+fn Obstacle.set_up(self) {
+  match self {
+    :no_folder => io.remove("place/folder")
+    :no_place => io.remove_tree("place")
+    :file_as_folder => {
+      io.remove("place/folder")
+      io.save("place/folder", "")
+    }
+    :shut_folder => file_details.chmod("place/folder", 0)
+    :shut_place => file_details.chmod("place", 0)
+    :fixed_folder => file_details.chmod("place/folder", 0o555)
+    :fixed_file => {
+      _ = playing("place/folder/S", 1)
+      file_details.chmod("place/folder/S", 0o444)
+    }
+    :full_disk => Fs.free_bytes = 0
+  }
+}
+
+test "a save that fails gives the true reason and makes nothing, by whatever links it's named" {
+  io.make_folders("place/folder")
+  file_details.make_symlink("place/folder/S", "link")
+  file_details.make_symlink("link", "link_to_link")
+  file_details.make_symlink("place/folder", "folder_link")
+  file_details.make_symlink("folder_link/S", "link_through_link")
+  name = each<Path>("link", "link_to_link", "folder_link/S", "link_through_link")
+  var file = SaveFile.new(name)
+  obstacle = each(Obstacle.all)
+  obstacle.set_up()
+  before = (Fs.files, Fs.is_folder("place"), Fs.is_folder("place/folder"))
+  expect file.try_to_store(game_with_best(2)) == Problem.disk(obstacle.reason)
+  expect (Fs.files, Fs.is_folder("place"), Fs.is_folder("place/folder")) == before
+}
