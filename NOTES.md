@@ -57,7 +57,8 @@ None.
 - A save that can't be read, is empty, cut short or altered, or is another kind of file, is refused even with `--new`. So is one that a running game is using, by any name.
 - A refusal is one line on standard error, which names the save and says why, with status 1. A start that fails leaves the save as it was, and makes none.
 - If the save can't be written, I can still play. The screen says "Not saved" until a later try succeeds. If the last try fails, `q` prints the save's name and the reason on standard error, with status 1. So do Ctrl-C and a signal, with the interruption's status.
+- A save that's a link into a missing folder can't be written until that folder is there, and the reason is "no such file or folder". The game doesn't make the folder.
 - Having no home folder to save in counts as a save that can't be written.
-- If the save goes missing behind a running game, it's made again, along with its folders. If it holds anything that this sitting didn't read or write, it's left alone, even after `--new`, and the screen says "Not saved".
+- If the save goes missing behind a running game, it's made again, along with its folders, unless they're behind a link. If it holds anything that this sitting didn't read or write, it's left alone, even after `--new`, and the screen says "Not saved".
 - "Not saved" is beside the panel's title, or else after the keys. In a window that's too small for all the words, it comes before the status.
 - Saving doesn't make the keys lag.

@@ -59,9 +59,7 @@ pub fn SaveFile.load(edit self) -> Save? fails Problem {
 // Replaces the file in one step, or else leaves it as it was.
 pub fn SaveFile.store(edit self, save: Save) fails Problem {
   path = @path else fail Problem.no_home
-  @replace(file_details.resolve_link(path), save.to_bytes()) catch io.Error(e) {
-    fail Problem.disk(e.reason)
-  }
+  @replace(follow_link(path), save.to_bytes()) catch io.Error(e) { fail Problem.disk(e.reason) }
 }
 
 // Like `store`, but returns what went wrong. A signal doesn't cut it short.
@@ -99,6 +97,14 @@ fn read_if_a_save(file: io.File) -> List<u8> {
   }
 
   file.read_all()
+}
+
+// `resolve_link` says :denied for a link into a missing folder too. Opening it tells which it is.
+fn follow_link(path: Path) -> Path {
+  file_details.resolve_link(path) catch e {
+    if e.reason is :denied { _ = io.open_to_write(path, create: false) }
+    fail e
+  }
 }
 
 fn SaveFile.replace(edit self, path: Path, contents: [u8]) {
