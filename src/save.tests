@@ -67,6 +67,23 @@ test "a round that was won in the first version can be retried" {
   expect app.to_save().to_bytes() == Save { game: unbroken.game, earlier_best: 100 }.to_bytes()
 }
 
+test "a won round whose save was given another seed is retried in the saved maze" {
+  var winner = App.new(7)
+  winner.act(:carry_on)
+  for event in List.filled(2, Event.guide_moves) + List.filled(4, Event.step_home) {
+    winner.apply(event)
+  }
+
+  // The seed is the last thing in a save.
+  var body = bytes.encode(winner.to_save())
+  body[body.size - 1] = 8
+  var app = App.from_save(Save.from_bytes(concat([heading, crc.crc64(0, body).le_bytes(), body])))
+  expect app.game.seed == 8 and app.game.score() == 100
+  app.act(:retry)
+  expect app.game.round.phase is :led_out and app.game.score() == 0 and app.best() == 100
+  expect app.game.round.walker.maze == winner.game.round.walker.maze
+}
+
 test "a save that's cut short, added to or has any bit changed is refused" {
   whole = sample().to_bytes()
   expect Save.from_bytes(whole + [0]) fails :altered
