@@ -1,5 +1,6 @@
 // The rounds of a game, and their rules. This module knows nothing about the screen.
 import bytes { Bytes }
+import cost
 import random { Rng }
 import ./chalk { Chalk }
 import ./guide
@@ -308,6 +309,14 @@ pub fn Game.retry(edit self) {
   // be saved. They're drawn from a fresh generator, which leaves `@rng` ready for the next maze.
   maze = @round.walker.maze
   var rng = rng_for_round(@seed, @round.number)
-  while rng.next() != maze.seed {}
+  skip_past(maze, edit rng)
   @round = Round.new(@round.number, maze, edit rng)
+}
+
+// Draws numbers up to the one that made the maze.
+fn skip_past(maze: Maze, edit rng: Rng) {
+  // A save can pair any maze with any seed, and a billion steps take about a second.
+  claim cost.steps() <= 1_000_000_000
+
+  while rng.next() != maze.seed {}
 }
