@@ -21,6 +21,7 @@ None.
 15. Retrying changes no later maze or walk out. They're the ones that I'd have had without it.
 16. The guide never moves while I can't see the maze.
 17. A suspended game has saved all that I did, if it has a save that can be written.
+18. Whatever seed a save holds, `r` doesn't hang the game.
 
 ## Other rules that a player would notice
 - The maze has no edge.

@@ -313,10 +313,17 @@ pub fn Game.retry(edit self) {
   @round = Round.new(@round.number, maze, edit rng)
 }
 
-// Draws numbers up to the one that made the maze.
+// A try at a round draws a few numbers for each of the guide's moves, so it would take months of
+// giving up one round to draw this many.
+const most_draws = 100_000_000
+
+// Draws numbers up to the one that made the maze. In an edited save none did, and it gives up. Any
+// numbers will do for planning a walk.
 fn skip_past(maze: Maze, edit rng: Rng) {
   // A save can pair any maze with any seed, and a billion steps take about a second.
   claim cost.steps() <= 1_000_000_000
 
-  while rng.next() != maze.seed {}
+  for _ in 0..most_draws {
+    if rng.next() == maze.seed { return }
+  }
 }

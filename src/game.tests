@@ -213,6 +213,20 @@ test "a retry is the round as that try began, however many tries were given up b
   }
 }
 
+test "a retry has the same walk after a thousand tries were given up" {
+  var game = Game.new(7)
+  for _ in 0..1000 {
+    game.start_search()
+    game.round.give_up()
+  }
+
+  game.start_round()
+  start = game.round
+  game.round.win_untidily(0)
+  game.retry()
+  expect game.round == start
+}
+
 test "a round counts once, by its latest try, whether that's better, worse or given up" (
   seed: u64,
 ) {
