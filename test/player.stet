@@ -56,13 +56,13 @@ pub fn Player.press(edit self, keys: Str, text: Str) {
 // Returns all of the screen's text and styles.
 pub fn Player.picture(self) -> List<List<tui.Run>> { @screen.frame(0).runs() }
 
-// Types a key every `pace`, and then waits until the screen has been still for two seconds. Returns
+// Types a key every `pace`, and then waits until the screen has been still for a second. Returns
 // the longest that it stood still until then, and how long after the last key it came to rest.
 pub fn Player.hold(edit self, keys: Str, pace: Duration) -> (Duration, Duration) {
   start = Clock.monotonic()
   var output = List<u8>(), typed = 0, last_key = start, last_change = start, longest_still = 0s
   loop {
-    due = if typed < keys.size { start + pace * typed } else { max(last_key, last_change) + 2s }
+    due = if typed < keys.size { start + pace * typed } else { max(last_key, last_change) + 1s }
     if Clock.monotonic() >= due {
       if typed == keys.size { break }
       @terminal.add([keys[typed]])
