@@ -945,6 +945,15 @@ test "a waiting guide needs just one Enter, which can be pressed while the maze 
   expect player.watch_guide() == "left step right step left step"
 }
 
+test "the guide stays put if the window shrinks just as its move falls due" {
+  var player = Player.new((40, 16), 7)
+  _ = player.press("\r")
+  before = player.pose()
+  player.session.resize((20, 2))
+  _ = player.wait(guide_pace)
+  expect player.pose() == before
+}
+
 // The window may change and a key may be pressed. Up to 1,275 ms then pass, either after the view
 // has been drawn or, if the program is busy, before.
 data Spell { size: (Columns, Rows)?, key: u8?, fives_of_ms: u8, is_busy: Bool }
