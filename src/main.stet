@@ -53,7 +53,7 @@ fn play_unsaved(seed: u64) -> u8 {
   var app = App.new(seed)
   exit_code(on_screen(screen => with ScreenIo = screen.io() {
     ui.run(edit app, screen_options, (edit draft, edit provider) => with ui.View = edit provider {
-      view.show(edit draft)
+      view.show(edit draft, ScreenIo.size())
     })
   }))
 }
@@ -75,7 +75,7 @@ fn run_and_save(start: Save, edit file: SaveFile, screen: terminal.Screen) -> (u
         ending = with ScreenIo = screen.io() {
           with ScreenIo = SavingScreen { waker: wakers.view } {
             ui.run(edit app, options, (edit draft, edit provider) => with ui.View = edit provider {
-              view.show(edit draft, has_save_failed: Handover.has_failed())
+              view.show(edit draft, ScreenIo.size(), has_save_failed: Handover.has_failed())
               autosave.hand_over_changes(draft)
             })
           }

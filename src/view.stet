@@ -66,10 +66,13 @@ const key_style = Style { color: :cyan, bold: true }
 const not_saved = Run { text: "Not saved", style: Style { color: :red, bold: true } }
 
 // This runs again after every key or timer, so the state changes only inside a handler.
-pub fn show(edit app: App, has_save_failed: Bool = false) {
+//
+// `size` is the screen's. `ui.with_size` won't do, since after a resize it gives the old size until
+// the timers have fired, and the guide could then move unseen.
+pub fn show(edit app: App, size: (Int, Int), has_save_failed: Bool = false) {
   warnings: List<Line> = if has_save_failed { [[not_saved]] } else { [] }
   var is_disk_showing = false
-  lay_out(app, warnings, width => {
+  lay_out(app, warnings, size.0, size.1, width => {
     maze_disk(app, width)
     is_disk_showing = true
   })
@@ -96,15 +99,13 @@ fn is_pressed_in_any_case(key: Key) -> Bool {
 }
 
 // Shows the words, and calls `show_disk` with the disk's width if there's room for it.
-fn lay_out(app: App, warnings: [Line], show_disk: fn(ui.Length)) {
-  ui.with_size((columns, rows) => {
-    has_room_beside = columns > 2 * rows + panel_width and rows >= panel_height
-    if has_room_beside {
-      wide_layout(app, warnings, rows, show_disk)
-    } else {
-      narrow_layout(app, warnings, columns, rows, show_disk)
-    }
-  })
+fn lay_out(app: App, warnings: [Line], columns: Size, rows: Size, show_disk: fn(ui.Length)) {
+  has_room_beside = columns > 2 * rows + panel_width and rows >= panel_height
+  if has_room_beside {
+    wide_layout(app, warnings, rows, show_disk)
+  } else {
+    narrow_layout(app, warnings, columns, rows, show_disk)
+  }
 }
 
 // The disk has the screen's whole height, and the words are beside it.

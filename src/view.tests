@@ -9,17 +9,27 @@ const down = "\x1b[B"
 const right = "\x1b[C"
 const left = "\x1b[D"
 
-type Player { app: App, session: ui.Session, has_save_failed: Bool = false }
+type Player { app: App, size: (Int, Int), session: ui.Session, has_save_failed: Bool }
 
 fn Player.new(size: (Int, Int) = (80, 24), seed: u64 = 1) -> Player {
-  Player { app: App.new(seed), session: ui.Session.new(size) }
+  Player.of(App.new(seed), size)
+}
+
+fn Player.of(take app: App, size: (Int, Int), has_save_failed: Bool = false) -> Player {
+  Player { app, size, session: ui.Session.new(size), has_save_failed }
+}
+
+// The view doesn't run until the next frame.
+fn Player.set_size(edit self, size: (Int, Int)) {
+  @size = size
+  @session.resize(size)
 }
 
 fn Player.frame(edit self) -> tui.Frame {
-  has_save_failed = @has_save_failed
+  (size, has_save_failed) = (@size, @has_save_failed)
   edit app = @app
   @session.render((edit provider) => with ui.View = edit provider {
-    show(edit app, has_save_failed)
+    show(edit app, size, has_save_failed)
   })
 }
 
@@ -347,7 +357,7 @@ test "any keys can be pressed at any time, on a screen of any size" (choices: Li
 test "a terminal that's too short for the maze says so, and the maze comes back when it grows" {
   var player = Player.new((120, each(8, 10)))
   expect player.screen().contains("Enlarge the window to see the maze.")
-  player.session.resize((120, 12))
+  player.set_size((120, 12))
   expect not player.screen().contains("Enlarge")
   _ = player.press("w")
   expect player.sees(cell => cell.glyph == '⌂') == 2
@@ -418,7 +428,7 @@ test "at 30 by 12 and 20 by 24, the whole notice takes the disk's place, and key
   var player = Player.new(each((30, 12), (20, 24)), 7)
   expect disk_bounds(player.frame()) is none and words_in(player.frame()).contains(enlarge)
   _ = player.press("w")
-  player.session.resize((80, 24))
+  player.set_size((80, 24))
   expect player.sees(is_home) == 2
   expect player.app.game.round.walker.maze.steps_home(player.pose().room) == 1
 }
@@ -508,7 +518,7 @@ fn saved_moments_of(round: Size, earlier_best: Size) -> List<App> {
 }
 
 fn frame_of(app: App, columns: Int, rows: Int, has_save_failed: Bool = false) -> tui.Frame {
-  var player = Player { app, session: ui.Session.new((columns, rows)), has_save_failed }
+  var player = Player.of(app, (columns, rows), has_save_failed)
   player.frame()
 }
 
@@ -636,7 +646,7 @@ test "with Caps Lock on, a player can move, take a hint, chalk, give up and quit
 
 // Returns the round and the screen that a key leaves, and whether it quit.
 fn outcome(app: App, key: Char) -> (Round, Text, Bool) {
-  var player = Player { app, session: ui.Session.new((30, 16)) }
+  var player = Player.of(app, (30, 16))
   screen = player.press("{key}")
   (player.app.game.round, screen, player.session.has_quit())
 }
@@ -714,7 +724,7 @@ test "any window shows a saved game's disk and all its words, or else the notice
 }
 
 test "the best is the higher of this game's score and an earlier game's" {
-  var player = Player { app: saved_game(120), session: ui.Session.new((80, 24)) }
+  var player = Player.of(saved_game(120), (80, 24))
   expect player.screen().contains("Practice  Best 120")
   for words in ["Hints 3  Best 120", "Hints 4  Best 250"] {
     player.start_search()
@@ -727,7 +737,7 @@ test "a guide who was leading waits for Enter, which only sets it going again" {
   var app = saved_game()
   if each(true, false) { app.start_search() }
   app = app.after([:carry_on, :give_up])
-  var player = Player { app: App.from_save(app.to_save()), session: ui.Session.new((80, 24)) }
+  var player = Player.of(App.from_save(app.to_save()), (80, 24))
   first = player.press("wasdchgr")
   expect first.contains("Press Enter to go on.") and player.wait(3s) == first
   expect not player.press("\r").contains("go on") and player.app.game.round == app.game.round
@@ -868,7 +878,7 @@ test "r works just after a win, and that's just when the screen says retry" {
 }
 
 test "a retry lowers the score and not the best, and leaves the disk where it was" {
-  var player = Player { app: saved_game(), session: ui.Session.new(each((80, 24), (30, 16))) }
+  var player = Player.of(saved_game(), each((80, 24), (30, 16)))
   player.start_search()
   bounds = disk_bounds(player.frame())
   player.expect_after("ddwswdwwaw", ["Score 66", "Best 66"])
@@ -896,7 +906,7 @@ test "a small window says retry once, if it has a row left after the notice and 
 }
 
 fn Player.resize(edit self, size: (Int, Int)) {
-  @session.resize(size)
+  @set_size(size)
   _ = @screen()
 }
 
@@ -933,7 +943,7 @@ test "the guide stops while the window is too small, on the way out and on the w
 test "a waiting guide needs just one Enter, which can be pressed while the maze is hidden" {
   var app = saved_game().after([:carry_on])
   for _ in 0..4 { app.follow_guide() }
-  var player = Player { app: App.from_save(app.to_save()), session: ui.Session.new((80, 10)) }
+  var player = Player.of(App.from_save(app.to_save()), (80, 10))
   player.idle(1)
   player.resize((80, 24))
   player.idle(3)
@@ -949,7 +959,7 @@ test "the guide stays put if the window shrinks just as its move falls due" {
   var player = Player.new((40, 16), 7)
   _ = player.press("\r")
   before = player.pose()
-  player.session.resize((20, 2))
+  player.set_size((20, 2))
   _ = player.wait(guide_pace)
   expect player.pose() == before
 }
@@ -973,7 +983,7 @@ test "the guide moves only once the maze has been on the screen for a whole paus
     }
 
     before = player.app.game.round
-    if spell.size is some((columns, rows)) { player.session.resize((columns, rows)) }
+    if spell.size is some((columns, rows)) { player.set_size((columns, rows)) }
     if not spell.is_busy { _ = player.screen() }
     time = 5ms * Int(spell.fives_of_ms)
     _ = player.wait(time)
