@@ -63,3 +63,4 @@ None.
 - If the save goes missing behind a running game, it's made again, along with its folders, unless they're behind a link. If it holds anything that this sitting didn't read or write, it's left alone, even after `--new`, and the screen says "Not saved".
 - "Not saved" is beside the panel's title, or else after the keys. In a window that's too small for all the words, it comes before the status.
 - Saving doesn't make the keys lag.
+- Up to 480 by 135, on a walk near home at 30 keys a second, the picture never stands still for more than half a second while I move, and rests within a second of my last key. Every key counts, in order, though frames of a glide may be skipped.

@@ -1,5 +1,5 @@
 // The state of the interface, and what the player can do to it.
-import ./disk { Lag }
+import ./disk { Lag, Picture }
 import ./game { Game }
 import ./save { Save }
 import ./walker { Move }
@@ -13,8 +13,9 @@ pub type News = guide_moved(Move) | bumped | out_of_hints
 // moves are slower, so that they can be followed and remembered.
 const player_frames = 6
 const guide_frames = 20
+pub const frame_time = 25ms
 
-type Glide { move: Move, frames: Size, frames_shown: Size = 0 }
+type Glide { move: Move, frames: Size, frames_shown: Size = 0, set_off_at: Duration? = none }
 
 pub type App {
   pub readonly game: Game,
@@ -26,6 +27,9 @@ pub type App {
   pub readonly is_guide_waiting: Bool = false,
   pub readonly news: News? = none,
   glide: Glide? = none,
+  // The disk as the view last showed it, if it did. It's frozen, since an App is copied for every
+  // key.
+  pub readonly picture: Frozen<Picture>? = none,
 }
   // The best score never falls.
   claim every method {
@@ -118,8 +122,15 @@ pub fn App.lag(self) -> Lag? {
   Lag { move: glide.move, share: 1.0 - done * done * (3.0 - 2.0 * done) }
 }
 
-pub fn App.next_frame(edit self) {
+pub fn App.keep_picture(edit self, take picture: Frozen<Picture>?) { @picture = picture }
+
+pub fn App.is_glide_starting(self) -> Bool { @glide?.frames_shown == 0 }
+
+// Skips the frames that are overdue, so that slow drawing doesn't make a glide last longer.
+pub fn App.next_frame(edit self, now: Duration) {
   edit glide = @glide else return
-  glide.frames_shown += 1
-  if glide.frames_shown == glide.frames { @glide = none }
+  start = glide.set_off_at else now
+  glide.set_off_at = start
+  glide.frames_shown = 1 + max(glide.frames_shown, (now - start).ms() / frame_time.ms())
+  if glide.frames_shown >= glide.frames { @glide = none }
 }

@@ -2,15 +2,14 @@
 import unicode
 import extra/term_ui as ui
 import extra/tui { Key, Run, Style }
-import ./app { Action, App }
-import ./disk { Scene }
+import ./app { Action, App, frame_time }
+import ./disk { Picture, Scene }
 import ./game { Phase, hint_allowance, start_distance }
 import ./lines { Line }
 import ./tiling { Side }
 import ./walker { Move }
 
 const guide_pace = 800ms
-const frame_time = 25ms
 const panel_width = 30
 const panel_height = 18
 
@@ -65,28 +64,32 @@ const heading = Style { color: :yellow, bold: true }
 const key_style = Style { color: :cyan, bold: true }
 const not_saved = Run { text: "Not saved", style: Style { color: :red, bold: true } }
 
-// This runs again after every key or timer, so the state changes only inside a handler.
+// This runs again after every key or timer, so the state changes only inside a handler. The picture
+// is the exception, since it's only a cache.
 //
 // `size` is the screen's. `ui.with_size` won't do, since after a resize it gives the old size until
 // the timers have fired, and the guide could then move unseen.
 pub fn show(edit app: App, size: (Int, Int), has_save_failed: Bool = false) {
   warnings: List<Line> = if has_save_failed { [[not_saved]] } else { [] }
-  var is_disk_showing = false
-  lay_out(app, warnings, size.0, size.1, width => {
-    maze_disk(app, width)
-    is_disk_showing = true
-  })
+  var shown: Frozen<Picture>? = none
+  lay_out(app, warnings, size.0, size.1, width => ui.canvas(width: width, (edit frame) => {
+    picture = maze_picture(app, frame.columns, frame.rows)
+    frame.put_frame(0, 0, picture.frame)
+    shown = picture
+  }))
+
+  app.keep_picture(shown)
 
   for (key, action) in bindings {
     if is_pressed_in_any_case(key) { app.act(action) }
   }
 
   if is_pressed_in_any_case(:char('q')) { ui.quit() }
-  if app.lag() is not none and ui.every("glide", frame_time) { app.next_frame() }
+  if app.lag() is not none and ui.every("glide", frame_time) { app.next_frame(ui.elapsed()) }
 
   // The timer is named after the phase, so that each of the guide's walks begins with a full pause.
   // It's dropped while the disk is hidden, so there's a full pause after that too.
-  if is_disk_showing
+  if app.picture is not none
       and app.is_guide_leading()
       and ui.every(app.game.round.phase.name, guide_pace) {
     app.follow_guide()
@@ -187,15 +190,26 @@ fn key_runs(keys: Str, job: Str) -> List<Run> {
   [Run { text: keys, style: key_style }, Run { text: job }]
 }
 
-fn maze_disk(app: App, width: ui.Length) {
+// The view runs twice for each key, even if more are waiting, and a large disk takes longer to draw
+// than a held key takes to repeat. So the last picture is kept while nothing has changed, and also
+// stands for a glide's first frame. A move is then drawn by the glide's timer, and not by its key.
+fn maze_picture(app: App, columns: Size, rows: Size) -> Frozen<Picture> {
   round = app.game.round
-  ui.canvas(width: width, (edit frame) => disk.draw(edit frame, Scene {
+  scene = Scene {
     maze: round.walker.maze,
     pose: round.walker.pose,
     chalk: round.chalk,
     hint: round.hint_direction(),
     lag: app.lag(),
-  }))
+  }
+
+  if app.picture is some(last)
+      and (last.frame.columns, last.frame.rows) == (columns, rows)
+      and (app.is_glide_starting() or last.scene == scene) {
+    return last
+  }
+
+  Frozen.of(Picture.new(scene, columns, rows))
 }
 
 fn status(app: App) -> List<Text> {

@@ -48,7 +48,7 @@ fn Player.wait(edit self, time: Duration) -> Text {
 fn Player.pose(self) -> Pose { @app.game.round.walker.pose }
 
 fn Player.finish_glide(edit self) {
-  while @app.lag() is not none { @app.next_frame() }
+  while @app.lag() is not none { @app.next_frame(0s) }
 }
 
 fn Player.start_search(edit self) {
@@ -990,4 +990,38 @@ test "the guide moves only once the maze has been on the screen for a whole paus
     seen_for = if disk_bounds(player.frame()) is none { 0s } else { seen_for + time }
     if seen_for < 800ms { expect player.app.game.round == before }
   }
+}
+
+test "except on a glide's first frame, the screen is what it would be with no picture kept" (
+  spells: List<Spell>,
+  is_searching: Bool,
+) {
+  var player = Player.new((40, 16), 7)
+  if is_searching { player.app.start_search() }
+  for spell in spells.first_items(10) {
+    if spell.key is some(key) {
+      player.session.send_event(:key(bindings[key % bindings.size].0, :plain))
+    }
+
+    if spell.size is some((columns, rows)) { player.set_size((columns, rows)) }
+    _ = player.screen()
+    _ = player.wait(5ms * Int(spell.fives_of_ms))
+    if not spell.is_busy { player.finish_glide() }
+    if player.app.is_glide_starting() { continue }
+    var fresh = copy player.app
+    fresh.keep_picture(none)
+    expect cells_in(player.frame()) == cells_in(frame_of(fresh, player.size.0, player.size.1))
+  }
+}
+
+test "a glide shows all of its frames if there's time, and otherwise skips some" {
+  (time_to_draw, frames) = each((25ms, 6), (50ms, 4), (100ms, 3), (400ms, 2))
+  var player = Player.new((40, 16))
+  _ = player.press("w")
+  for _ in 0..frames {
+    expect player.app.lag() is not none
+    _ = player.wait(time_to_draw)
+  }
+
+  expect player.app.lag() is none
 }

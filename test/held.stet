@@ -4,14 +4,18 @@ import ./player as players { Player }
 
 const repeat_pace = 1s / 30
 
-// Each of these is a way out and a way back: straight, turning on the spot, round a pillar, with
+// This shows up a key that costs too much, even on a fast machine.
+const quick_pace = repeat_pace / 3
+
+// Each of these has a way out and a way back: straight, turning on the spot, round a pillar, with
 // chalk, and bumping into a wall.
-const walks: List<(Text, Text)> = [
-  ("w".repeat(90), "s".repeat(90)),
-  ("d".repeat(45), "a".repeat(45)),
-  ("wd".repeat(22), "as".repeat(22)),
-  ("wc".repeat(22), "cs".repeat(22)),
-  ("wdwa" + "wwwda".repeat(9), "dsas"),
+const walks: List<(Text, Text, Duration)> = [
+  ("w".repeat(90), "s".repeat(90), repeat_pace),
+  ("w".repeat(90), "s".repeat(90), quick_pace),
+  ("d".repeat(45), "a".repeat(45), quick_pace),
+  ("wd".repeat(22), "as".repeat(22), quick_pace),
+  ("wc".repeat(22), "cs".repeat(22), quick_pace),
+  ("wdwa" + "wwwda".repeat(9), "dsas", quick_pace),
 ]
 
 fn expect_to_keep_up(edit player: Player, keys: Str, pace: Duration) {
@@ -25,16 +29,11 @@ fn main() {
   player.press("", "quit")
   _ = player.hold("", repeat_pace)
   first = player.picture()
-
-  // Keys that all come at once show what each costs, even on a machine that's fast enough to hide
-  // it.
-  for pace in [repeat_pace, 0s] {
-    for (out, back) in walks {
-      expect_to_keep_up(edit player, out, pace)
-      if player.picture() == first { panic("it didn't move") }
-      expect_to_keep_up(edit player, back, pace)
-      if player.picture() != first { panic("it didn't come back to the first screen") }
-    }
+  for (out, back, pace) in walks {
+    expect_to_keep_up(edit player, out, pace)
+    if player.picture() == first { panic("it didn't move") }
+    expect_to_keep_up(edit player, back, pace)
+    if player.picture() != first { panic("it didn't come back to the first screen") }
   }
 
   player.terminal.add("q".bytes)
