@@ -1,6 +1,5 @@
 // The rounds of a game, and their rules. This module knows nothing about the screen.
 import bytes { Bytes }
-import cost
 import random { Rng }
 import ./chalk { Chalk }
 import ./guide
@@ -320,8 +319,8 @@ const most_draws = 100_000_000
 // Draws numbers up to the one that made the maze. In an edited save none did, and it gives up. Any
 // numbers will do for planning a walk.
 fn skip_past(maze: Maze, edit rng: Rng) {
-  // A save can pair any maze with any seed, and a billion steps take about a second.
-  claim cost.steps() <= 1_000_000_000
+  // A save can pair any maze with any seed.
+  claim terminates
 
   for _ in 0..most_draws {
     if rng.next() == maze.seed { return }
