@@ -101,10 +101,31 @@ test "the usual save is under XDG_STATE_HOME if that's a full path, and otherwis
   expect main() == 0 and Fs.files.keys() == [path]
 }
 
+test "LOCALAPPDATA comes before HOME, and after a full path in XDG_STATE_HOME" {
+  run_as_written()
+  Env.vars["LOCALAPPDATA"] = "/local"
+  (state, folder) = each<(Str?, Str)>((none, "/local"), ("state", "/local"), ("/state", "/state"))
+  if state is some(value) { Env.vars["XDG_STATE_HOME"] = value }
+  Stdin.after(1s, "q")
+  expect main() == 0 and Fs.files.keys() == ["{folder}/curved-maze/save"]
+}
+
 test "with no home folder, the game can be played, and q says that it isn't saved" {
   run_as_written()
   Env.vars.clear()
   Stdin.after(1s, "wq")
   expect main() == 1 and Stdout.out.contains("Practice") and not Stdout.out.contains("Saved")
   expect Log.lines.size == 1 and Log.lines[0].contains("curved-maze/save")
+}
+
+test "a last try that fails is reported on standard error, and SIGTERM still ends the game" {
+  run_as_written()
+  Fs.files["F"] = []
+  Env.arguments = ["--save", "F/S", "--seed", "7"]
+  Stdin.after(1s, "wc")
+  is_signaled = each(false, true)
+  if is_signaled { Signals.after(2s, :term) } else { Stdin.after(2s, "\x03") }
+  status = main()
+  expect if is_signaled { Signals.exit_signal == :term } else { status == 130 }
+  expect Log.lines == ["curved-maze: can't save to F/S: it isn't a folder"]
 }

@@ -190,6 +190,43 @@ test "a win can be retried in a later sitting, and the retry is saved with the b
   })
 }
 
+test "the best outlasts a worse retry, and a stop in the retry after that" with scenarios {
+  set_time_limit(120s)
+  sittings(() => {
+    var first = sit(start)
+    first.be_led_out()
+    first.press("ddwdwwaw", "Score 100")
+    first.press("r", "Remember the way.")
+    first.wait_for("The guide has left you.")
+    first.press("ddwswdwwaw", "Score 66 Steps 6 Par 4 Hints 3 Best 100")
+    first.press("r", "Score 0 Steps 0 Par 4 Hints 3 Best 100")
+    expect first.quit() == "Saved round 1, score 0, seed 7. Use --new to start over.\n"
+    var second = sit(go_on)
+    second.press("", "Best 100 Press Enter to go on.")
+  })
+}
+
+test "a hint still shows after a bump and after chalk, and is scored" with scenarios {
+  set_time_limit(120s)
+  hint = "Take the door behind you. Home is 4 steps away."
+  sittings(() => {
+    var game = sit("--seed 7")
+    game.be_led_out()
+    game.press("ddwwhw", "Steps 2 Par 4 Hints 2 A wall is in the way. {hint} ↑")
+    game.press("c", "Steps 2 Par 4 Hints 2 Your chalk mark A is here. {hint} ↑")
+    game.press("sdwwaw", "Home in 6 steps! You earn 50 points.")
+  })
+}
+
+test "the largest seed is played and saved, and one that's greater is refused" with scenarios {
+  sittings(() => {
+    refused = sit("{go_on} --seed 18446744073709551616")
+    expect refused.process.wait_for_exit(1s) == 2 and read_file_bytes("games/S") is none
+    expect sit("{go_on} --seed 18446744073709551615").quit()
+      == "Saved practice, seed 18446744073709551615. Use --new to start over.\n"
+  })
+}
+
 // Presses Enter, and expects what the guide says after each of its moves.
 fn Sitting.expect_walk(edit self, moves: [Str]) {
   @process.type_text("\r")
@@ -331,6 +368,33 @@ test "a game whose save can't be written at the start is played, and saved once 
     wait(2s)
     expect not game.panel().contains("Not saved") and saved_steps() == 1
     expect_refusal(go_on, "another game")
+  })
+}
+
+test "Ctrl-C and SIGTERM say if the last try failed, and keep their own status" with scenarios {
+  sittings(() => {
+    write_file("F", "")
+    var game = sit("--save F/S --seed 7")
+    game.press("wc", "Not saved")
+    status = each(130, 143)
+    if status == 130 { game.process.type_text("\x03") } else { game.process.signal(:term) }
+    expect game.ending(status) == "curved-maze: can't save to F/S: it isn't a folder\n"
+  })
+}
+
+test "a file that takes the save's place during play is left alone" with scenarios {
+  sittings(() => {
+    var game = sit(start)
+    game.press("wc", "Your chalk mark A is here.")
+    wait(2s)
+    write_file("games/S", "shopping list")
+    game.process.type_text("w")
+    wait(2s)
+    expect game.panel().contains("Not saved")
+    game.process.type_text("q")
+    expect game.ending(1)
+      == "curved-maze: can't save to games/S: something else has taken its place\n"
+    expect scenarios.read_file("games/S") == "shopping list"
   })
 }
 
