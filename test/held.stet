@@ -1,5 +1,4 @@
 // Holds keys down in the largest window that the built program has to keep up with.
-import exec
 import ./player as players { Player }
 
 const repeat_pace = 1s / 30
@@ -25,9 +24,9 @@ fn expect_to_keep_up(edit player: Player, keys: Str, pace: Duration) {
 }
 
 fn main() {
-  var player = Player.start(is_saved: false, columns: 480, rows: 135)
+  var player = Player.start(:unsaved_with_seed_7, columns: 480, rows: 135)
   player.press("", "quit")
-  _ = player.hold("", repeat_pace)
+  player.wait_until_still()
   first = player.picture()
   for (out, back, pace) in walks {
     expect_to_keep_up(edit player, out, pace)
@@ -37,6 +36,5 @@ fn main() {
   }
 
   player.terminal.add("q".bytes)
-  player.read_to_end()
-  _ = exec.wait_for_end(player.child)
+  _ = player.wait_for_end()
 }

@@ -1,6 +1,5 @@
 // Plays the built program: a very long wander, whose terminal is closed at the far end, and then a
 // round. It's a new maze each time, and everything here has to hold in any of them.
-import exec
 import ./player as players { Player }
 
 // A corridor leads straight ahead from where practice starts.
@@ -19,7 +18,7 @@ fn wander(edit player: Player) {
   player.press("w", "Five rooms")
   walk(edit player, "w", long_walk)
   player.press("c", "Your chalk mark L is here.")
-  player.close_terminal()
+  player.change_terminal(:saved_with_any_seed)
   player.press("", "Your chalk mark L is here.")
   walk(edit player, "s", long_walk)
   player.press("s", "Your chalk mark A is here.")
@@ -43,11 +42,10 @@ fn play_round(edit player: Player) {
 }
 
 fn main() {
-  var player = Player.start()
+  var player = Player.start(:saved_with_any_seed)
   player.press("", "Practice")
   wander(edit player)
   play_round(edit player)
   player.press("q", "Saved round 1, score 0, seed ")
-  player.read_to_end()
-  if not exec.wait_for_end(player.child) is :exited(0) { panic("it didn't end cleanly") }
+  if player.wait_for_end() is not :exited(0) { panic("it didn't end cleanly") }
 }
