@@ -12,12 +12,13 @@ const still_time = 1s
 pub type Player { pub child: exec.Child, pub terminal: net.ConnId, screen: tui.Pane }
 
 // The command line that the program is started with.
-pub type Launch = saved_with_any_seed | unsaved_with_seed_7
+pub type Launch = saved_with_any_seed | saved_with_seed_7 | unsaved_with_seed_7
 
 fn Launch.command(self) -> Command {
   program = settings.text("PROGRAM") else panic("PROGRAM isn't set")
   match self {
     :saved_with_any_seed => "{program} --save games/S"
+    :saved_with_seed_7 => "{program} --save games/seven --seed 7"
     :unsaved_with_seed_7 => "{program} --seed 7"
   }
 }
