@@ -1,5 +1,5 @@
 import random
-import ./cells { Cell, cells_in, chalk_cyan, hint_green, home_gold, player_red }
+import ./helpers/cells { Cell, cells_in, chalk_cyan, hint_green, home_gold, player_red }
 import ./walker { Walker }
 
 fn picture(scene: Scene, columns: Int, rows: Int) -> List<List<Char>> {

@@ -1,29 +1,6 @@
-fn Round.be_led_out(edit self) {
-  while @phase is :led_out { _ = @follow_guide() }
-}
-
-fn Game.start_search(edit self) {
-  @start_round()
-  @round.be_led_out()
-}
+import ./helpers/play { Playable }
 
 fn Round.steps_home(self) -> Size { @walker.maze.steps_home(@walker.pose.room) }
-
-fn Round.face_home(edit self) {
-  while @walker.pose.facing != @walker.maze.hint(@walker.pose.room) { expect @make(:turn_right) }
-}
-
-fn Round.walk_home(edit self) {
-  while @phase is :searching {
-    @face_home()
-    expect @make(:forward)
-  }
-}
-
-fn Game.win_round(edit self) {
-  @start_search()
-  @round.walk_home()
-}
 
 test "each round starts farther out, and shortest routes earn all the points" (seed: u64) {
   var game = Game.new(seed)
@@ -31,7 +8,7 @@ test "each round starts farther out, and shortest routes earn all the points" (s
     game.start_search()
     expect game.round.steps_home() == distance and not game.can_start_round()
     expect game.round.hints_left() == 2 + game.round.number
-    game.round.walk_home()
+    game.walk_home()
     expect game.round.phase is :found and game.round.steps == distance and game.score() == score
   }
 }
@@ -45,7 +22,7 @@ test "round 1 is in the practice maze, and each round after it is in a new one" 
   game.start_search()
   expect mazes.has(game.round.walker.maze)
   for is_won in wins {
-    if is_won { game.round.walk_home() } else { game.round.give_up() }
+    if is_won { game.walk_home() } else { game.round.give_up() }
     game.start_search()
     expect not mazes.has(game.round.walker.maze)
     mazes.add(game.round.walker.maze)
@@ -63,12 +40,12 @@ test "a route twice as long earns half, and turns and bumps are free" (seed: u64
     expect game.round.make(:turn_left)
   }
 
-  game.round.face_home()
+  game.face_home()
   for _ in 0..2 {
     expect game.round.make(:forward) and game.round.make(:backward)
   }
 
-  game.round.walk_home()
+  game.walk_home()
   expect game.round.steps == 8 and game.score() == 50
 }
 
@@ -76,11 +53,11 @@ test "a hint lasts until the player leaves the room, and is paid for once" (seed
   var game = Game.new(seed)
   game.start_search()
   expect game.round.spend_hint() and game.round.hint?.steps_home == 4
-  game.round.face_home()
+  game.face_home()
   expect game.round.hint_direction() == 0
   expect game.round.spend_hint() and game.round.hints_left() == 2
   expect game.round.make(:forward) and game.round.hint is none
-  game.round.walk_home()
+  game.walk_home()
   expect game.score() == 66
 }
 
@@ -89,12 +66,11 @@ test "hints run out, and the next round has one more" {
   game.start_search()
   for left in [2, 1, 0] {
     expect game.round.spend_hint() and game.round.hints_left() == left
-    game.round.face_home()
-    expect game.round.make(:forward)
+    game.step_toward_home()
   }
 
   expect not game.round.spend_hint() and game.round.hint is none
-  game.round.walk_home()
+  game.walk_home()
   game.start_round()
   expect game.round.hints_left() == 4
 }
@@ -112,7 +88,7 @@ test "a player who gives up is led home by a shortest route, and plays the round
   (maze, distance, walked) =
     (game.round.walker.maze, game.round.steps_home(), game.round.walker.steps)
   game.round.give_up()
-  while game.round.is_guides_turn() { _ = game.round.follow_guide() }
+  game.be_led()
   expect game.round.phase is :lost and game.round.walker.steps == walked + distance
   game.start_search()
   expect game.round.number == 1 and game.score() == 0 and game.round.walker.maze != maze
@@ -162,7 +138,7 @@ fn tries_in(seed: u64, give_ups: [GiveUps]) -> Map<(Int, Int), Round> {
     for earlier in 0..=count {
       game.start_search()
       tries[(game.round.number, earlier)] = game.round
-      if earlier < count { game.round.give_up() } else { game.round.walk_home() }
+      if earlier < count { game.round.give_up() } else { game.walk_home() }
     }
   }
 
@@ -181,12 +157,12 @@ test "a seed fixes the maze and the start of each try at a round, however earlie
 }
 
 // Wins with a chalk mark, a hint and `detours` needless pairs of steps.
-fn Round.win_untidily(edit self, detours: Size) {
-  @be_led_out()
-  @toggle_chalk()
-  expect @spend_hint()
+fn Game.win_untidily(edit self, detours: Size) {
+  @be_led()
+  @round.toggle_chalk()
+  expect @round.spend_hint()
   @face_home()
-  for _ in 0..detours { expect @make(:forward) and @make(:backward) }
+  for _ in 0..detours { expect @round.make(:forward) and @round.make(:backward) }
   @walk_home()
 }
 
@@ -204,12 +180,12 @@ test "a retry is the round as that try began, however many tries were given up b
     game.start_round()
     (start, score) = (game.round, game.score())
     for detours in 0..3 {
-      game.round.win_untidily(detours)
+      game.win_untidily(detours)
       game.retry()
       expect game.round == start and game.score() == score
     }
 
-    game.round.win_untidily(0)
+    game.win_untidily(0)
   }
 }
 
@@ -222,7 +198,7 @@ test "a retry has the same walk after a thousand tries were given up" {
 
   game.start_round()
   start = game.round
-  game.round.win_untidily(0)
+  game.win_untidily(0)
   game.retry()
   expect game.round == start
 }
@@ -234,12 +210,12 @@ test "a round counts once, by its latest try, whether that's better, worse or gi
   game.win_round()
   game.start_round()
   for (detours, points) in [(2, 75), (0, 112), (5, 50)] {
-    game.round.win_untidily(detours)
+    game.win_untidily(detours)
     expect game.score() == 100 + points
     game.retry()
   }
 
-  game.round.be_led_out()
+  game.be_led()
   game.round.give_up()
   game.start_search()
   expect game.round.number == 2 and game.score() == 100
@@ -257,18 +233,18 @@ test "retrying changes no later maze, walk out or score" (seed: u64, tries: [Try
     retrier.start_round()
     expect retrier.round == plain.round and retrier.score() == plain.score()
     for _ in 0..retries {
-      retrier.round.win_untidily(1)
+      retrier.win_untidily(1)
       retrier.retry()
     }
 
-    plain.round.finish(is_won)
-    retrier.round.finish(is_won)
+    plain.finish(is_won)
+    retrier.finish(is_won)
   }
 }
 
-fn Round.finish(edit self, is_won: Bool) {
-  @be_led_out()
-  if is_won { @walk_home() } else { @give_up() }
+fn Game.finish(edit self, is_won: Bool) {
+  @be_led()
+  if is_won { @walk_home() } else { @round.give_up() }
 }
 
 test "a saved round that breaks the rules isn't read" {

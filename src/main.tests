@@ -3,7 +3,7 @@ import sockets { FakeSignals }
 import system { FakeDisk, FakeEnv, FakeLog, FakeStdin, FakeStdout }
 import unix { FakeTerminal }
 import extra/tui
-import ./cells { cells_in }
+import ./helpers/cells { cells_in }
 
 fn env_with_home() -> FakeEnv {
   var env = FakeEnv.new()

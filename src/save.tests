@@ -1,23 +1,17 @@
 import codec
 import ./app { Action, App }
+import ./helpers/play { Playable }
 
 type Event = press(Action) | guide_moves | step_home
 
 // A step toward home lets generated play get as far as winning rounds.
 fn App.apply(edit self, event: Event) {
-  walker = @game.round.walker
   match event {
     :press(action) => @act(action)
     :guide_moves => for _ in 0..5 {
       if @game.round.is_guides_turn() { @follow_guide() }
     }
-    :step_home => if @game.round.phase is :searching {
-      for _ in 0..walker.pose.turns_to(walker.maze.hint(walker.pose.room)) {
-        @act(:move(:turn_right))
-      }
-
-      @act(:move(:forward))
-    }
+    :step_home => if @game.round.phase is :searching { @step_toward_home() }
   }
 }
 
@@ -35,8 +29,7 @@ test "every moment of play reads back as it was" (seed: u64, events: List<Event>
 // Round 1 with seed 7, after a step, with a chalk mark and a hint.
 fn sample() -> Save {
   var app = App.new(7)
-  app.act(:carry_on)
-  while app.game.round.is_guides_turn() { app.follow_guide() }
+  app.start_search()
   for event in [Event.step_home, :press(:chalk), :press(:hint)] { app.apply(event) }
   Save { game: app.game, earlier_best: 250 }
 }
@@ -57,8 +50,7 @@ const first_version_win = "Q3VydmVkIFNwYWNlIE1hemUgc2F2ZQoqUa1JrriDPIJyME6VAISiD
 
 test "a round that was won in the first version can be retried" {
   var unbroken = App.new(7)
-  unbroken.act(:carry_on)
-  while unbroken.game.round.is_guides_turn() { unbroken.follow_guide() }
+  unbroken.start_search()
   for action in [Action.give_up, :carry_on] { unbroken.act(action) }
 
   contents = codec.from_base64(first_version_win) else panic("it's base64")
@@ -69,10 +61,7 @@ test "a round that was won in the first version can be retried" {
 
 test "a won round whose save was given another seed is retried in the saved maze" {
   var winner = App.new(7)
-  winner.act(:carry_on)
-  for event in List.filled(2, Event.guide_moves) + List.filled(4, Event.step_home) {
-    winner.apply(event)
-  }
+  winner.win_round()
 
   // The seed is the last thing in a save.
   var body = bytes.encode(winner.to_save())

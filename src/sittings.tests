@@ -4,7 +4,7 @@ import io
 import extra/tui
 import server/scenarios { HostProcess, main_host, read_file_bytes, wait, write_file }
 import ./app { Action, App }
-import ./cells { Cell, cells_in }
+import ./helpers/cells { Cell, cells_in }
 import ./game { Game }
 import ./main as program
 import ./save { Save }

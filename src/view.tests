@@ -1,6 +1,7 @@
 // A Session runs the view with no terminal.
-import ./cells { Cell, cells_in, chalk_cyan, hint_green, home_gold, player_red }
+import ./helpers/cells { Cell, cells_in, chalk_cyan, hint_green, home_gold, player_red }
 import ./game { Round }
+import ./helpers/play { Playable }
 import ./save { Save }
 import ./tiling { Pose }
 
@@ -51,16 +52,20 @@ fn Player.finish_glide(edit self) {
   while @app.lag() is not none { @app.next_frame(0s) }
 }
 
-fn Player.start_search(edit self) {
-  _ = @press("\r")
-  while @app.game.round.phase is :led_out { _ = @wait(guide_pace) }
-}
+Player is Playable {
+  fn current_round(self) -> read Round { @app.game.round }
 
-fn Player.walk_home(edit self) {
-  while @app.game.round.phase is :searching {
-    walker = @app.game.round.walker
-    is_facing_home = walker.pose.facing == walker.maze.hint(walker.pose.room)
-    _ = @press(if is_facing_home { up } else { right })
+  fn carry_on(edit self) { _ = @press("\r") }
+
+  fn let_guide_move(edit self) { _ = @wait(guide_pace) }
+
+  fn make_move(edit self, move: Move) {
+    _ = @press(match move {
+      :forward => up
+      :backward => down
+      :turn_left => left
+      :turn_right => right
+    })
   }
 }
 
@@ -141,8 +146,7 @@ test "the guide moves by itself, and keys don't disturb it" {
 
 test "getting home is scored, and Enter starts the next round" {
   var player = Player.new()
-  player.start_search()
-  player.walk_home()
+  player.win_round()
   expect player.screen().contains("Home in 4 steps!")
   screen = player.press("\r")
   expect screen.contains("Round 2  Score 100") and screen.contains("Steps 0  Par 6")
@@ -150,8 +154,7 @@ test "getting home is scored, and Enter starts the next round" {
 
 test "a later round shows its own hints, steps and points, and the total score" {
   var player = Player.new()
-  player.start_search()
-  player.walk_home()
+  player.win_round()
   player.start_search()
   expect player.screen().contains("Hints 4") and player.press("h").contains("Hints 3")
   player.walk_home()
@@ -307,7 +310,7 @@ test "g has the guide lead the way home, and Enter needn't wait for that" {
   player.start_search()
   expect player.press("hg").contains("Press Enter to try")
   if each(true, false) {
-    while player.app.game.round.is_guides_turn() { _ = player.wait(guide_pace) }
+    player.be_led()
     expect player.screen().contains("The guide has led you home.")
   }
 
@@ -433,26 +436,6 @@ test "at 30 by 12 and 20 by 24, the whole notice takes the disk's place, and key
   expect player.app.game.round.walker.maze.steps_home(player.pose().room) == 1
 }
 
-// These play without a screen, which is quick enough to reach a late round.
-fn App.start_search(edit self) {
-  @act(:carry_on)
-  while @game.round.phase is :led_out { @follow_guide() }
-}
-
-fn App.face_home(edit self) {
-  side = @game.round.walker.maze.hint(@game.round.walker.pose.room)
-  while @game.round.walker.pose.facing != side { @act(:move(:turn_right)) }
-}
-
-fn App.step_toward_home(edit self) {
-  @face_home()
-  @act(:move(:forward))
-}
-
-fn App.walk_home(edit self) {
-  while @game.round.phase is :searching { @step_toward_home() }
-}
-
 fn App.after(take self, actions: [Action]) -> App {
   var app = self
   for action in actions { app.act(action) }
@@ -470,10 +453,7 @@ fn moments_of_practice(start: App) -> List<App> {
 // wasted.
 fn moments_of_round(start: App, number: Size) -> List<App> {
   var app = start
-  for _ in 1..number {
-    app.start_search()
-    app.walk_home()
-  }
+  for _ in 1..number { app.win_round() }
 
   var moments: List<App> = [app.after([:carry_on])]
   app.start_search()
@@ -481,7 +461,7 @@ fn moments_of_round(start: App, number: Size) -> List<App> {
   winner.walk_home()
   loser.follow_guide()
   moments += [app, winner, loser]
-  while loser.game.round.is_guides_turn() { loser.follow_guide() }
+  loser.be_led()
   moments.push(loser)
 
   app.face_home()
@@ -638,7 +618,7 @@ test "with Caps Lock on, a player can move, take a hint, chalk, give up and quit
   expect player.press("H").contains("Hints 2")
   expect player.press("C").contains("Your chalk mark A is here.")
   _ = player.press("G")
-  while player.app.game.round.is_guides_turn() { _ = player.wait(guide_pace) }
+  player.be_led()
   expect player.screen().contains("The guide has led you home.")
   _ = player.press("Q")
   expect player.session.has_quit()
@@ -727,8 +707,7 @@ test "the best is the higher of this game's score and an earlier game's" {
   var player = Player.of(saved_game(120), (80, 24))
   expect player.screen().contains("Practice  Best 120")
   for words in ["Hints 3  Best 120", "Hints 4  Best 250"] {
-    player.start_search()
-    player.walk_home()
+    player.win_round()
     expect player.screen().contains(words)
   }
 }
@@ -840,7 +819,7 @@ test "a retry that's given up earns nothing, and the try in the new maze can be 
   _ = player.press(round_1_home)
   player.retry()
   _ = player.press("g")
-  while player.app.game.round.is_guides_turn() { _ = player.wait(guide_pace) }
+  player.be_led()
   player.expect_words(["Score 0", "The guide has led you home."])
   led_home = player.screen()
   expect player.press("r") == led_home
