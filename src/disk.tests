@@ -1,5 +1,6 @@
 import random
 import ./helpers/cells { Cell, cells_in, chalk_cyan, hint_green, home_gold, player_red }
+import ./tiling { pose_after }
 import ./walker { Walker }
 
 fn picture(scene: Scene, columns: Int, rows: Int) -> List<List<Char>> {
@@ -366,13 +367,6 @@ test "a disk of any size shows the player, their room's walls and doors, and a h
       expect joined.has((room, pose.turned(side).stepped().room)) == maze.is_open(pose.turned(side))
     }
   }
-}
-
-// Returns the pose after turning and stepping from home, walls or not.
-fn pose_after(turns: [Side]) -> Pose {
-  var pose = Pose { room: Room.home(), facing: 0 }
-  for turn in turns { pose = pose.turned(turn).stepped() }
-  pose
 }
 
 fn chalk_in(rooms: [Room]) -> Chalk {

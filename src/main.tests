@@ -3,7 +3,7 @@ import sockets { FakeSignals }
 import system { FakeDisk, FakeEnv, FakeLog, FakeStdin, FakeStdout }
 import unix { FakeTerminal }
 import extra/tui
-import ./helpers/cells { cells_in }
+import ./helpers/cells { cells_in, leave_screen, panel_column }
 
 fn env_with_home() -> FakeEnv {
   var env = FakeEnv.new()
@@ -19,8 +19,6 @@ with Env = env_with_home(),
   Stdout, Console = FakeStdout.new(),
   Terminal = FakeTerminal.new()
 
-const leave_screen = "\x1b[?1049l"
-
 test "q or Q quits, and the terminal is put back" {
   // If the q were lost, the program would rightly keep running.
   run_as_written()
@@ -31,7 +29,7 @@ test "q or Q quits, and the terminal is put back" {
 }
 
 // Returns all that's drawn while the guide leads the first round's walk.
-fn first_walk(seed: Str?) -> List<u8> {
+fn opening_drawn(seed: Str?) -> List<u8> {
   Env.arguments = if seed is some(number) { ["--seed", number] } else { ["--new"] }
   start = Stdout.out.size
   Stdin.after(1s, "\r")
@@ -42,13 +40,13 @@ fn first_walk(seed: Str?) -> List<u8> {
 
 test "the same seed gives the same game, and another seed another" {
   run_as_written()
-  first = first_walk("7")
-  expect first_walk("7") == first and first_walk("8") != first
+  first = opening_drawn("7")
+  expect opening_drawn("7") == first and opening_drawn("8") != first
 }
 
 test "with no seed, each new game is a different one" {
   run_as_written()
-  expect first_walk(none) != first_walk(none)
+  expect opening_drawn(none) != opening_drawn(none)
 }
 
 test "a seed has to be a number" {
@@ -87,7 +85,7 @@ test "chalk at home leaves its ⌂ showing, with colors and without" {
   // This plays the output as far as where the program gives the screen back.
   var pane = tui.Pane.new(80, 24, 0)
   _ = pane.push(Stdout.out.cut_bytes(leave_screen).0)
-  disk = cells_in(pane.frame(0)).filter(cell => cell.column < 48)
+  disk = cells_in(pane.frame(0)).filter(cell => cell.column < panel_column)
   expect disk.any(cell => cell.style != tui.Style {}) == has_colors
   for glyph in "⌂A".chars { expect disk.count(cell => cell.glyph == glyph) == 1 }
 }

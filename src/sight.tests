@@ -1,4 +1,4 @@
-import ./tiling { Room }
+import ./tiling { Room, pose_after }
 
 const at_home = Pose { room: Room.home(), facing: 0 }
 
@@ -21,8 +21,8 @@ test "a room is seen where walking would find it, with its own walls" (
   turns: [Side; 6],
 ) {
   maze = Maze { seed }
-  var pose = at_home, middle = Point.from_disk(0.0, 0.0)
-  for turn in turns { pose = pose.turned(turn).stepped() }
+  pose = pose_after(turns)
+  var middle = Point.from_disk(0.0, 0.0)
   for turn in reverse turns {
     middle = middle.after_walking(-step_length).after_turning((4 - turn) % 4)
   }

@@ -4,15 +4,14 @@ import io
 import extra/tui
 import server/scenarios { HostProcess, main_host, read_file_bytes, wait, write_file }
 import ./app { Action, App }
-import ./helpers/cells { Cell, cells_in }
 import ./game { Game }
+import ./helpers/cells { Cell, cells_in, leave_screen, panel_column, words_of }
+import ./helpers/seed_7
 import ./main as program
 import ./save { Save }
 
 const start = "--save games/S --seed 7"
 const go_on = "--save games/S"
-const panel_column = 48
-const leave_screen = "\x1b[?1049l"
 
 fn sittings(scene: fn()) {
   scenarios.run(program.main, autostart: false, settings: ["HOME=/home/me"], scene)
@@ -45,15 +44,8 @@ fn Sitting.disk_at_rest(edit self) -> List<Cell> {
   @disk()
 }
 
-// Returns the panel's words, with one space between each two.
 fn Sitting.panel(edit self) -> Text {
-  var text = ""
-  for cell in @cells() {
-    if cell.column == 0 { text.push(' ') }
-    if cell.column >= panel_column { text.push_char(cell.glyph) }
-  }
-
-  text.words().list().join(" ")
+  words_of(@cells().filter(cell => cell.column >= panel_column))
 }
 
 // Types the keys, lets the view come to rest, and expects the words.
@@ -148,17 +140,17 @@ test "the score goes on, and --new keeps the best" with scenarios {
   sittings(() => {
     var first = sit(start)
     first.be_led_out()
-    first.press("ddwdwwaw", "Score 100")
+    first.press(seed_7.round_1_home, "Score 100")
     expect first.quit() == "Saved round 1, score 100, seed 7. Use --new to start over.\n"
     var second = sit(go_on)
     second.press("", "Score 100")
     second.be_led_out()
-    second.press("ddwwawawww", "Score 250 Steps 6 Par 6 Hints 4 Best 250")
+    second.press(seed_7.round_2_home, "Score 250 Steps 6 Par 6 Hints 4 Best 250")
     _ = second.quit()
     var third = sit("{start} --new")
     third.press("", "Practice Best 250")
     third.be_led_out()
-    third.press("ddwdwwaw", "Score 100 Steps 4 Par 4 Hints 3 Best 250")
+    third.press(seed_7.round_1_home, "Score 100 Steps 4 Par 4 Hints 3 Best 250")
     _ = third.quit()
     expect not sit("{go_on} --new").quit().contains("seed 7.")
     var last = sit(go_on)
@@ -173,7 +165,7 @@ test "a win can be retried in a later sitting, and the retry is saved with the b
     var first = sit(start)
     first.be_led_out()
     disk = first.disk_at_rest()
-    first.press("ddwdwwaw", "Score 100")
+    first.press(seed_7.round_1_home, "Score 100")
     _ = first.quit()
     var second = sit(go_on)
     second.press("", "retry")
@@ -183,7 +175,7 @@ test "a win can be retried in a later sitting, and the retry is saved with the b
     third.press("r", "Score 0 Steps 0 Par 4 Hints 3 Best 100 Press Enter to go on.")
     third.be_led_out()
     expect third.disk_at_rest() == disk
-    third.press("ddwswdwwaw", "Score 66 Steps 6 Par 4 Hints 3 Best 100")
+    third.press(seed_7.round_1_detour, "Score 66 Steps 6 Par 4 Hints 3 Best 100")
     expect third.quit() == "Saved round 1, score 66, seed 7. Use --new to start over.\n"
     var last = sit("{start} --new")
     last.press("", "Practice Best 100")
@@ -195,10 +187,10 @@ test "the best outlasts a worse retry, and a stop in the retry after that" with 
   sittings(() => {
     var first = sit(start)
     first.be_led_out()
-    first.press("ddwdwwaw", "Score 100")
+    first.press(seed_7.round_1_home, "Score 100")
     first.press("r", "Remember the way.")
     first.wait_for("The guide has left you.")
-    first.press("ddwswdwwaw", "Score 66 Steps 6 Par 4 Hints 3 Best 100")
+    first.press(seed_7.round_1_detour, "Score 66 Steps 6 Par 4 Hints 3 Best 100")
     first.press("r", "Score 0 Steps 0 Par 4 Hints 3 Best 100")
     expect first.quit() == "Saved round 1, score 0, seed 7. Use --new to start over.\n"
     var second = sit(go_on)
@@ -227,26 +219,26 @@ test "the largest seed is played and saved, and one that's greater is refused" w
   })
 }
 
-// Presses Enter, and expects what the guide says after each of its moves.
-fn Sitting.expect_walk(edit self, moves: [Str]) {
+// Presses Enter, and expects what the guide says after each move of its walk out.
+fn Sitting.expect_walk(edit self, moves: [Text]) {
   @process.type_text("\r")
   wait(400ms)
-  for move in moves {
+  for at, move in moves {
     wait(800ms)
-    expect @panel().contains("The guide {move}.")
+    words = if at == moves.size - 1 { "has left you" } else { move }
+    expect @panel().contains("The guide {words}.")
   }
 }
 
 test "the guide waits where it was, on the way out and on the way home" with scenarios {
   set_time_limit(120s)
-  (left, right, step) = ("turns left", "turns right", "steps forward")
   sittings(() => {
     var first = sit(start)
     first.press("\r", "Remember the way.")
     var steps = 0
     while steps < 2 {
       wait(800ms)
-      if first.panel().contains(step) { steps += 1 }
+      if first.panel().contains("steps forward") { steps += 1 }
     }
 
     wait(400ms)
@@ -255,14 +247,14 @@ test "the guide waits where it was, on the way out and on the way home" with sce
     var second = sit(go_on)
     wait(3s)
     expect second.disk() == disk and second.panel().contains("Press Enter to go on.")
-    second.expect_walk([left, step, right, step, left, "has left you"])
+    second.expect_walk(seed_7.first_walk[4..])
     _ = second.quit("g")
     var third = sit(go_on)
     third.press("", "Press Enter to go on.")
     third.press("\r", "Score 0")
     third.wait_for("The guide has led you home.")
     third.press("", "Score 0")
-    third.expect_walk([right, step, right, step, right, step, step, right, "has left you"])
+    third.expect_walk(seed_7.second_try_walk)
   })
 }
 

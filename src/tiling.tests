@@ -3,7 +3,8 @@ import random
 
 const start = Pose { room: Room.home(), facing: 0 }
 
-fn pose_after(turns: [Side]) -> Pose {
+// Returns the pose after turning and stepping from home, walls or not.
+pub fn pose_after(turns: [Side]) -> Pose {
   var pose = start
   for turn in turns { pose = pose.turned(turn).stepped() }
   pose

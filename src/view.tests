@@ -1,7 +1,8 @@
 // A Session runs the view with no terminal.
-import ./helpers/cells { Cell, cells_in, chalk_cyan, hint_green, home_gold, player_red }
+import ./helpers/cells { Cell, cells_in, chalk_cyan, hint_green, home_gold, player_red, words_of }
 import ./game { Round }
 import ./helpers/play { Playable }
+import ./helpers/seed_7
 import ./save { Save }
 import ./tiling { Pose }
 
@@ -393,13 +394,7 @@ fn disk_bounds(frame: tui.Frame) -> Bounds? {
 
 // Returns all that can be read outside the disk, with one space between words.
 fn words_in(frame: tui.Frame) -> Text {
-  var text = ""
-  for cell in cells_in(frame) {
-    if cell.column == 0 { text.push(' ') }
-    if not is_disk(cell) { text.push_char(cell.glyph) }
-  }
-
-  text.words().list().join(" ")
+  words_of(cells_in(frame).filter(cell => not is_disk(cell)))
 }
 
 const enlarge = "Enlarge the window to see the maze."
@@ -735,15 +730,15 @@ fn Player.expect_words(edit self, phrases: [Str]) {
 }
 
 // Waits until the guide has finished, and returns the moves that it made.
-fn Player.watch_guide(edit self) -> Text {
+fn Player.watch_guide(edit self) -> List<Text> {
   var moves = List<Text>()
   while @app.game.round.is_guides_turn() {
     before = @pose()
     _ = @wait(guide_pace)
-    moves.push(words_for(before, @pose()).trim_prefix("turns ").replace("steps forward", "step"))
+    moves.push(words_for(before, @pose()))
   }
 
-  moves.join(" ")
+  moves
 }
 
 fn Player.retry(edit self) {
@@ -756,34 +751,29 @@ fn Player.expect_after(edit self, keys: Str, phrases: [Str]) {
   @expect_words(phrases)
 }
 
-// With seed 7, this is the guide's first walk, and these are the shortest ways home.
-const first_walk = "right step left step left step right step left step"
-const round_1_home = "ddwdwwaw"
-const round_2_home = "ddwwawawww"
-
 test "r takes the points back and repeats the walk, and the short way then earns more" {
   var player = Player.new(seed: 7)
   opening = player.press("\r")
   _ = player.watch_guide()
   player.finish_glide()
   left_alone = cells_in(player.frame())
-  player.expect_after("ddwswdwwaw", ["Home in 6 steps! You earn 66 points.", "retry"])
+  player.expect_after(seed_7.round_1_detour, ["Home in 6 steps! You earn 66 points.", "retry"])
   player.expect_after("r", ["Round 1", "Score 0", "Steps 0"])
-  expect player.screen() == opening and player.watch_guide() == first_walk
+  expect player.screen() == opening and player.watch_guide() == seed_7.first_walk
   player.finish_glide()
   expect cells_in(player.frame()) == left_alone
-  player.expect_after(round_1_home, ["Home in 4 steps! You earn 100 points.", "Score 100"])
+  player.expect_after(seed_7.round_1_home, ["Home in 4 steps! You earn 100 points.", "Score 100"])
 }
 
 test "a retry that earns less is the one that counts" {
   var player = Player.new(seed: 7)
   player.start_search()
-  player.expect_after(round_1_home, ["Score 100"])
+  player.expect_after(seed_7.round_1_home, ["Score 100"])
   player.retry()
-  player.expect_after("ddwswdwwaw", ["Score 66"])
+  player.expect_after(seed_7.round_1_detour, ["Score 66"])
   player.start_search()
   player.expect_words(["Round 2", "Par 6"])
-  player.expect_after(round_2_home, ["Score 216"])
+  player.expect_after(seed_7.round_2_home, ["Score 216"])
 }
 
 test "a retry has all its hints and no chalk, and starts again at A" {
@@ -800,23 +790,23 @@ test "a retry has all its hints and no chalk, and starts again at A" {
 test "round 2 can be retried again and again, and round 3 is unchanged" {
   var player = Player.new(seed: 7)
   player.start_search()
-  _ = player.press(round_1_home)
+  _ = player.press(seed_7.round_1_home)
   player.start_search()
-  player.expect_after(round_2_home, ["Score 250"])
+  player.expect_after(seed_7.round_2_home, ["Score 250"])
   for _ in 0..2 {
     player.retry()
     player.expect_words(["Round 2", "Score 100", "Par 6", "Hints 4"])
-    player.expect_after(round_2_home, ["Score 250"])
+    player.expect_after(seed_7.round_2_home, ["Score 250"])
   }
 
   player.start_search()
-  player.expect_after("ddwdwdwdwawdwdwaw", ["Round 3", "Score 450"])
+  player.expect_after(seed_7.round_3_home, ["Round 3", "Score 450"])
 }
 
 test "a retry that's given up earns nothing, and the try in the new maze can be retried" {
   var player = Player.new(seed: 7)
   player.start_search()
-  _ = player.press(round_1_home)
+  _ = player.press(seed_7.round_1_home)
   player.retry()
   _ = player.press("g")
   player.be_led()
@@ -825,8 +815,8 @@ test "a retry that's given up earns nothing, and the try in the new maze can be 
   expect player.press("r") == led_home
   for key in ["\r", "r"] {
     _ = player.press(key)
-    expect player.watch_guide() == "right step right step right step step right step"
-    player.expect_after("ddwawawdw", ["Score 100"])
+    expect player.watch_guide() == seed_7.second_try_walk
+    player.expect_after(seed_7.second_try_home, ["Score 100"])
   }
 }
 
@@ -836,7 +826,7 @@ test "r does nothing in practice, while the guide leads or during a search" {
   _ = player.press("\r")
   _ = player.wait(guide_pace)
   player.expect_after("r", ["The guide turns right."])
-  expect "right {player.watch_guide()}" == first_walk
+  expect player.watch_guide() == seed_7.first_walk[1..]
   player.expect_after("ddwr", ["Steps 1"])
   player.expect_after("dwwaw", ["Score 100"])
 }
@@ -860,8 +850,8 @@ test "a retry lowers the score and not the best, and leaves the disk where it wa
   var player = Player.of(saved_game(), each((80, 24), (30, 16)))
   player.start_search()
   bounds = disk_bounds(player.frame())
-  player.expect_after("ddwswdwwaw", ["Score 66", "Best 66"])
-  for (best, keys, score) in [(66, round_1_home, 100), (100, "ddwswdwwaw", 66)] {
+  player.expect_after(seed_7.round_1_detour, ["Score 66", "Best 66"])
+  for (best, keys, score) in [(66, seed_7.round_1_home, 100), (100, seed_7.round_1_detour, 66)] {
     player.retry()
     player.expect_words(["Score 0", "Best {best}"])
     expect disk_bounds(player.frame()) == bounds
@@ -900,8 +890,8 @@ test "the guide doesn't set out until the window is large enough for the maze" {
   player.idle(12)
   player.expect_words(["{enlarge} Remember the way. ↑↓"])
   player.resize((80, 24))
-  expect player.pose().room.is_home() and player.watch_guide() == first_walk
-  player.expect_after(round_1_home, ["You earn 100 points."])
+  expect player.pose().room.is_home() and player.watch_guide() == seed_7.first_walk
+  player.expect_after(seed_7.round_1_home, ["You earn 100 points."])
 }
 
 test "the guide stops while the window is too small, on the way out and on the way home" {
@@ -911,12 +901,12 @@ test "the guide stops while the window is too small, on the way out and on the w
   player.resize((29, 24))
   player.idle(6)
   player.resize((80, 24))
-  expect player.watch_guide() == "left step right step left step"
+  expect player.watch_guide() == seed_7.first_walk[4..]
   player.resize((20, 4))
   _ = player.press("g")
   player.idle(8)
   player.resize((80, 24))
-  expect player.watch_guide() == "right right step right step step left step"
+  expect player.watch_guide() == seed_7.first_walk_back
 }
 
 test "a waiting guide needs just one Enter, which can be pressed while the maze is hidden" {
@@ -931,7 +921,7 @@ test "a waiting guide needs just one Enter, which can be pressed while the maze 
   _ = player.press("\r")
   player.idle(6)
   player.resize((80, 24))
-  expect player.watch_guide() == "left step right step left step"
+  expect player.watch_guide() == seed_7.first_walk[4..]
 }
 
 test "the guide stays put if the window shrinks just as its move falls due" {

@@ -23,3 +23,21 @@ pub const player_red = Color.rgb(255, 40, 70)
 pub const hint_green = Color.rgb(95, 255, 0)
 pub const chalk_cyan = Color.rgb(135, 255, 255)
 pub const home_gold = Color.rgb(255, 175, 0)
+
+// At 80 by 24, the panel of words is from this column on, and the disk is before it.
+pub const panel_column = 48
+
+// The program writes this as it gives the screen back to the shell.
+pub const leave_screen = "\x1b[?1049l"
+
+// Reads the cells row by row, with one space between each two words.
+pub fn words_of(cells: [Cell]) -> Text {
+  var text = "", row = 0
+  for cell in cells {
+    if cell.row != row { text.push(' ') }
+    text.push_char(cell.glyph)
+    row = cell.row
+  }
+
+  text.words().list().join(" ")
+}
