@@ -351,7 +351,7 @@ test "a glide starts from the picture that was showing, whoever moves" {
 test "any keys can be pressed at any time, on a screen of any size" (choices: List<u8>) {
   var player = Player.new(each((0, 0), (1, 1), (12, 5), (45, 6), (16, 16)))
   for choice in choices.first_items(60) {
-    player.session.send_event(:key(bindings[choice % bindings.size].0, :plain))
+    player.send_any_key(choice)
     _ = player.wait(guide_pace)
   }
 
@@ -477,9 +477,13 @@ fn moments_of_round(start: App, number: Size) -> List<App> {
   moments + [app]
 }
 
-// Round 0 stands for practice.
-fn moments_of(round: Size, start: App = App.new(7)) -> List<App> {
-  if round == 0 { moments_of_practice(start) } else { moments_of_round(start, round) }
+type Stage = practice | round(Size)
+
+fn moments_of(stage: Stage, start: App = App.new(7)) -> List<App> {
+  match stage {
+    :practice => moments_of_practice(start)
+    :round(number) => moments_of_round(start, number)
+  }
 }
 
 fn saved_game(earlier_best: Size = 0) -> App {
@@ -487,8 +491,8 @@ fn saved_game(earlier_best: Size = 0) -> App {
 }
 
 // The same moments in a saved game, and also a guide who waits.
-fn saved_moments_of(round: Size, earlier_best: Size) -> List<App> {
-  moments = moments_of(round, saved_game(earlier_best))
+fn saved_moments_of(stage: Stage, earlier_best: Size) -> List<App> {
+  moments = moments_of(stage, saved_game(earlier_best))
   moments + [App.from_save(moments[0].to_save())]
 }
 
@@ -553,26 +557,26 @@ fn expect_readable(moments: [App], columns: Int, rows: Int) {
 }
 
 test "16 rows hold the disk and all the words at every width, from practice to round 50" {
-  moments = moments_of(each(0, 1, 50))
+  moments = moments_of(each(Stage.practice, :round(1), :round(50)))
   for columns in 29..=80 { expect_readable(moments, columns, 16) }
 }
 
 test "30 columns show all the words whenever they show the disk, and so does the smallest panel" {
-  moments = moments_of(each(0, 1, 50))
+  moments = moments_of(each(Stage.practice, :round(1), :round(50)))
   for rows in 2..=18 { expect_readable(moments, 30, rows) }
   expect_readable(moments, 67, 18)
 }
 
 type Columns = Int where 20 <= it <= 100
 type Rows = Int where 2 <= it <= 30
-type EarlyRound = Int where 0 <= it <= 12
+type EarlyRound = Int where 1 <= it <= 12
 
 test "any window shows a disk that stays put and all the words, or else the notice" (
   columns: Columns,
   rows: Rows,
   round: EarlyRound,
 ) {
-  expect_readable(moments_of(round), columns, rows)
+  for stage in [Stage.practice, :round(round)] { expect_readable(moments_of(stage), columns, rows) }
 }
 
 test "the notice gets its room before any other words do" {
@@ -598,7 +602,9 @@ test "from 80 columns, the words are in a panel, or else take one row above the 
     (80, 30, Bounds { left: 15, top: 1, right: 64, bottom: 25 }),
   )
 
-  for app in moments_of(each(0, 12)) { expect disk_bounds(frame_of(app, columns, rows)) == bounds }
+  for app in moments_of(each(Stage.practice, :round(12))) {
+    expect disk_bounds(frame_of(app, columns, rows)) == bounds
+  }
 }
 
 test "with Caps Lock on, a player can move, take a hint, chalk, give up and quit" {
@@ -627,7 +633,7 @@ fn outcome(app: App, key: Char) -> (Round, Text, Bool) {
 }
 
 test "each capital does just what its small letter does, in every phase of the game" {
-  moments = moments_of(0) + moments_of(1)
+  moments = moments_of(:practice) + moments_of(:round(1))
   expect Phase.all.all(phase => moments.any(app => app.game.round.phase == phase))
   for capital in "ABCDEFGHIJKLMNOPQRSTUVWXYZ".chars {
     for app in moments {
@@ -681,7 +687,8 @@ test "home and chalk show three steps straight behind" {
 }
 
 test "a saved game's words fit too, from 30 by 16, in the smallest panel and at 80 by 12" {
-  moments = saved_moments_of(each(0, 1, 50), earlier_best: each(0, 9_999_999))
+  moments =
+    saved_moments_of(each(Stage.practice, :round(1), :round(50)), earlier_best: each(0, 9_999_999))
   for columns in 30..=80 by 5 { expect_readable(moments, columns, 16) }
   for (columns, rows) in [(67, 18), (80, 12)] {
     expect disk_bounds(frame_of(moments[0], columns, rows)) is not none
@@ -695,7 +702,9 @@ test "any window shows a saved game's disk and all its words, or else the notice
   round: EarlyRound,
   earlier_best: u16,
 ) {
-  expect_readable(saved_moments_of(round, earlier_best), columns, rows)
+  for stage in [Stage.practice, :round(round)] {
+    expect_readable(saved_moments_of(stage, earlier_best), columns, rows)
+  }
 }
 
 test "the best is the higher of this game's score and an earlier game's" {
@@ -832,7 +841,7 @@ test "r does nothing in practice, while the guide leads or during a search" {
 }
 
 test "r works just after a win, and that's just when the screen says retry" {
-  for app in moments_of(0) + saved_moments_of(each(1, 3), 0) {
+  for app in moments_of(:practice) + saved_moments_of(:round(each(1, 3)), 0) {
     (before, screen, _) = outcome(app, 'x')
     is_won = before.phase is :found
     expect screen.contains("retry") == is_won
@@ -933,49 +942,51 @@ test "the guide stays put if the window shrinks just as its move falls due" {
   expect player.pose() == before
 }
 
-// The window may change and a key may be pressed. Up to 1,275 ms then pass, either after the view
-// has been drawn or, if the program is busy, before.
-data Spell { size: (Columns, Rows)?, key: u8?, fives_of_ms: u8, is_busy: Bool }
+// A key may be pressed and the window may change. Up to 1,275 ms then pass.
+data Spell { size: (Columns, Rows)?, key: u8?, fives_of_ms: u8 }
+
+fn Spell.time(self) -> Duration { 5ms * Int(@fives_of_ms) }
+
+// Any number picks one of the game's keys. The view doesn't run until the next frame.
+fn Player.send_any_key(edit self, choice: u8) {
+  @session.send_event(:key(bindings[choice % bindings.size].0, :plain))
+}
 
 test "the guide moves only once the maze has been on the screen for a whole pause" (
-  spells: List<Spell>,
+  spells: List<(Spell, Bool)>,
   is_going_home: Bool,
 ) {
   var player = Player.new((40, 16), 7)
   if is_going_home { player.app.start_search() }
   _ = player.press(if is_going_home { "g" } else { "\r" })
   var seen_for = 0s
-  for spell in spells.first_items(20) {
+  for (spell, is_drawn_at_once) in spells.first_items(20) {
     if spell.key is some(key) {
-      player.session.send_event(:key(bindings[key % bindings.size].0, :plain))
+      player.send_any_key(key)
       _ = player.screen()
     }
 
     before = player.app.game.round
     if spell.size is some((columns, rows)) { player.set_size((columns, rows)) }
-    if not spell.is_busy { _ = player.screen() }
-    time = 5ms * Int(spell.fives_of_ms)
-    _ = player.wait(time)
-    seen_for = if disk_bounds(player.frame()) is none { 0s } else { seen_for + time }
+    if is_drawn_at_once { _ = player.screen() }
+    _ = player.wait(spell.time())
+    seen_for = if disk_bounds(player.frame()) is none { 0s } else { seen_for + spell.time() }
     if seen_for < 800ms { expect player.app.game.round == before }
   }
 }
 
 test "except on a glide's first frame, the screen is what it would be with no picture kept" (
-  spells: List<Spell>,
+  spells: List<(Spell, Bool)>,
   is_searching: Bool,
 ) {
   var player = Player.new((40, 16), 7)
   if is_searching { player.app.start_search() }
-  for spell in spells.first_items(10) {
-    if spell.key is some(key) {
-      player.session.send_event(:key(bindings[key % bindings.size].0, :plain))
-    }
-
+  for (spell, comes_to_rest) in spells.first_items(10) {
+    if spell.key is some(key) { player.send_any_key(key) }
     if spell.size is some((columns, rows)) { player.set_size((columns, rows)) }
     _ = player.screen()
-    _ = player.wait(5ms * Int(spell.fives_of_ms))
-    if not spell.is_busy { player.finish_glide() }
+    _ = player.wait(spell.time())
+    if comes_to_rest { player.finish_glide() }
     if player.app.is_glide_starting() { continue }
     var fresh = copy player.app
     fresh.keep_picture(none)
