@@ -15,8 +15,8 @@ pub type Phase =
   | led_home   // following the guide back, after giving up
   | lost       // home again, thanks to the guide
 
-// Returns the length of the shortest route home from where a round's search begins.
-pub fn start_distance(round: Size) -> Size { 2 + 2 * round }
+// Par is the length of the shortest route home from where a round's search begins.
+pub fn par_for_round(round: Size) -> Size { 2 + 2 * round }
 
 pub fn hint_allowance(round: Size) -> Size { 2 + round }
 
@@ -26,12 +26,12 @@ const points_per_step = 25
 const steps_per_hint = 2
 
 // A shortest route with no hints earns all of a round's points, and one twice as long earns half.
-fn points_for(distance: Size, steps: Size, hints: Size) -> Size {
-  proved require 0 < distance <= steps
-  claim result <= points_per_step * distance
-  claim (result == points_per_step * distance) == (steps == distance and hints == 0)
+fn points_for(par: Size, steps: Size, hints: Size) -> Size {
+  proved require 0 < par <= steps
+  claim result <= points_per_step * par
+  claim (result == points_per_step * par) == (steps == par and hints == 0)
 
-  points_per_step * distance * distance / (steps + steps_per_hint * hints)
+  points_per_step * par * par / (steps + steps_per_hint * hints)
 }
 
 pub data Hint { side: Side, steps_home: Size }
@@ -60,13 +60,13 @@ pub type Round {
 
   // The rest of the guide's walk goes through doors, and ends at par.
   claim if @phase is :led_out {
-    guide.leads_out(@walker, @lead.reversed(), start_distance(@number))
+    guide.leads_out(@walker, @lead.reversed(), par_for_round(@number))
   }
 
   // A search lasts just until the player is home, and nobody gets there in fewer steps than par.
   claim if @phase is :searching | :found {
     (@phase is :found) == @walker.pose.room.is_home()
-      and not @walker.maze.hints_lead_home(@walker.pose.room, start_distance(@number) - @steps - 1)
+      and not @walker.maze.hints_lead_home(@walker.pose.room, par_for_round(@number) - @steps - 1)
   }
 
   claim if @phase is :practice | :led_out { @steps == 0 and @hints_spent == 0 }
@@ -99,7 +99,7 @@ pub Round is StandIn {
 }
 
 fn SavedRound.is_possible(self) -> Bool {
-  (maze, room, par) = (@walker.maze, @walker.pose.room, start_distance(@number))
+  (maze, room, par) = (@walker.maze, @walker.pose.room, par_for_round(@number))
   if @hints_spent > hint_allowance(@number) { return false }
   if @phase is :practice | :led_out and (@steps > 0 or @hints_spent > 0) { return false }
   if @hint is some(shown) {
@@ -127,7 +127,7 @@ pub proof fn rounds_read_back(round: Round) {
 
 fn Round.new(number: Size, maze: Maze, edit rng: Rng) -> Round {
   walker = Walker.new(maze, rng.below(4))
-  lead = guide.plan_walk(walker, start_distance(number), edit rng).reversed()
+  lead = guide.plan_walk(walker, par_for_round(number), edit rng).reversed()
   Round { number, phase: :led_out, walker, lead }
 }
 
@@ -136,7 +136,7 @@ pub fn Round.is_players_turn(self) -> Bool { @phase is :practice | :searching }
 pub fn Round.is_guides_turn(self) -> Bool { @phase is :led_out | :led_home }
 
 pub fn Round.points(self) -> Size {
-  if @phase is :found { points_for(start_distance(@number), @steps, @hints_spent) } else { 0 }
+  if @phase is :found { points_for(par_for_round(@number), @steps, @hints_spent) } else { 0 }
 }
 
 // Makes the guide's next move, and returns it.
@@ -146,7 +146,7 @@ pub fn Round.follow_guide(edit self) -> Move {
   claim if old @phase is :led_home { @phase is :led_home | :lost and @points() == 0 }
   claim identical(@chalk, old @chalk) and @steps == old @steps and @number == old @number
   claim if old @phase is :led_out and @phase is not :led_out {
-    @phase is :searching and @walker.is_steps_from_home(start_distance(@number))
+    @phase is :searching and @walker.is_steps_from_home(par_for_round(@number))
   }
 
   move = if @phase is :led_home {
@@ -193,7 +193,7 @@ pub fn Round.make(edit self, move: Move) -> Bool {
   spec door = before.pose.turned(if move is :backward { 2 } else { 0 })
   proof tiling.steps_can_be_undone(door)
   proof if move is :forward | :backward {
-    maze.no_door_is_a_shortcut(before.maze, door, start_distance(@number) - @steps - 2)
+    maze.no_door_is_a_shortcut(before.maze, door, par_for_round(@number) - @steps - 2)
   }
 
   if @phase is :searching {
@@ -263,12 +263,12 @@ pub fn Game.score(self) -> Size { @earlier_points + @round.points() }
 pub fn Game.perfect_score(self) -> Size {
   claim @score() <= result
 
-  @earlier_points + points_per_step * start_distance(@round.number)
+  @earlier_points + points_per_step * par_for_round(@round.number)
 }
 
 pub fn Game.can_start_round(self) -> Bool { @round.phase is not :led_out | :searching }
 
-// A round that was given up is played again at the same distance.
+// A round that was given up is played again at the same par.
 // The first round is in the maze that was used for practice, and every other is in a new one.
 pub fn Game.start_round(edit self) {
   require @can_start_round()
@@ -277,7 +277,7 @@ pub fn Game.start_round(edit self) {
   claim @round.steps == 0 and @round.hints_spent == 0 and @score() == (old self).score()
   claim if old @round.phase is :practice { @round.walker.maze == old @round.walker.maze }
   claim if old @round.phase is :found {
-    start_distance(@round.number) > start_distance(old @round.number)
+    par_for_round(@round.number) > par_for_round(old @round.number)
   } else {
     @round.number == old @round.number
   }

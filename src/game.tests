@@ -4,12 +4,12 @@ fn Round.steps_home(self) -> Size { @walker.maze.steps_home(@walker.pose.room) }
 
 test "each round starts farther out, and shortest routes earn all the points" (seed: u64) {
   var game = Game.new(seed)
-  for (distance, score) in [(4, 100), (6, 250), (8, 450), (10, 700)] {
+  for (par, score) in [(4, 100), (6, 250), (8, 450), (10, 700)] {
     game.start_search()
-    expect game.round.steps_home() == distance and not game.can_start_round()
+    expect game.round.steps_home() == par and not game.can_start_round()
     expect game.round.hints_left() == 2 + game.round.number
     game.walk_home()
-    expect game.round.phase is :found and game.round.steps == distance and game.score() == score
+    expect game.round.phase is :found and game.round.steps == par and game.score() == score
   }
 }
 

@@ -22,17 +22,17 @@ spec fn Attempt.is_from(self, start: Walker) -> Bool {
   start.after_all(@moves) == @walker and @walker.is_steps_from_home(@steps_home)
 }
 
-// Whether `moves` go through doors, and end exactly `distance` steps from home.
-pub spec fn leads_out(start: Walker, moves: [Move], distance: Int) -> Bool {
-  start.after_all(moves) is some(end) and end.is_steps_from_home(distance)
+// Whether `moves` go through doors, and end exactly `par` steps from home.
+pub spec fn leads_out(start: Walker, moves: [Move], par: Int) -> Bool {
+  start.after_all(moves) is some(end) and end.is_steps_from_home(par)
 }
 
 // Returns moves that take `start`, who is at home, to a room whose shortest route home has exactly
-// `distance` steps. The walk never enters a room twice or gets nearer to home, but it may go the
+// `par` steps. The walk never enters a room twice or gets nearer to home, but it may go the
 // long way round a pillar.
-pub fn plan_walk(start: Walker, distance: Size, edit rng: Rng) -> List<Move> {
+pub fn plan_walk(start: Walker, par: Size, edit rng: Rng) -> List<Move> {
   require start.pose.room.is_home()
-  claim leads_out(start, result, distance)
+  claim leads_out(start, result, par)
 
   var attempts: List<Attempt> = [Attempt { walker: start, moves: [], steps_home: 0 }]
   var visited = Set<Room>()
@@ -40,7 +40,7 @@ pub fn plan_walk(start: Walker, distance: Size, edit rng: Rng) -> List<Move> {
     invariant every waiting in attempts { waiting.is_from(start) }
 
     attempt = attempts.pop() else panic("some corridor leads straight out from home")
-    if attempt.steps_home == distance { return attempt.moves }
+    if attempt.steps_home == par { return attempt.moves }
     if visited.has(attempt.walker.pose.room) { continue }
     visited.add(attempt.walker.pose.room)
 

@@ -1,12 +1,12 @@
 import ./maze { Maze }
 
-type Distance = Int where 0 <= it <= 40
+type Par = Int where 0 <= it <= 40
 
 // Returns the rooms that a planned walk goes through, from home to its end.
-fn rooms_on_walk(maze: Maze, facing: Int, distance: Size) -> List<Room> {
+fn rooms_on_walk(maze: Maze, facing: Int, par: Size) -> List<Room> {
   var walker = Walker.new(maze, facing), rng = random.new(maze.seed)
   var rooms: List<Room> = [walker.pose.room]
-  for move in plan_walk(walker, distance, edit rng) {
+  for move in plan_walk(walker, par, edit rng) {
     expect walker.make(move)
     if move is :forward { rooms.push(walker.pose.room) }
   }
@@ -16,12 +16,12 @@ fn rooms_on_walk(maze: Maze, facing: Int, distance: Size) -> List<Room> {
 
 test "the walk goes through doors, never doubles back, and ends as far out as was asked" (
   seed: u64,
-  distance: Distance,
+  par: Par,
 ) {
   maze = Maze { seed }
-  rooms = rooms_on_walk(maze, each(0..4), distance)
+  rooms = rooms_on_walk(maze, each(0..4), par)
   end = rooms[rooms.size - 1]
-  expect maze.steps_home(end) == distance and end.ring() * 3 >= distance
+  expect maze.steps_home(end) == par and end.ring() * 3 >= par
   expect Set.of(rooms).size == rooms.size
 }
 

@@ -4,7 +4,7 @@ import extra/term_ui as ui
 import extra/tui { Key, Run, Style }
 import ./app { Action, App, frame_time }
 import ./disk { Picture, Scene }
-import ./game { Phase, hint_allowance, start_distance }
+import ./game { Phase, hint_allowance, par_for_round }
 import ./lines { Line }
 import ./tiling { Side }
 import ./walker { Move }
@@ -225,7 +225,7 @@ fn longest_status(app: App) -> List<Text> {
 
 fn status_with(app: App, score: Size, steps: Size, hints: Size) -> List<Text> {
   round = app.game.round
-  par = start_distance(round.number)
+  par = par_for_round(round.number)
   var phrases: List<Text> = if round.phase is :practice {
     ["Practice"]
   } else {
