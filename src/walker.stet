@@ -4,7 +4,13 @@ import ./tiling { Pose, Room, Side }
 
 pub type Move = forward | backward | turn_left | turn_right
 
-pub type Walker { pub readonly maze: Maze, pub readonly pose: Pose, pub readonly steps: Size = 0 }
+pub type Walker {
+  pub readonly maze: Maze,
+  pub readonly pose: Pose,
+  // Every step since the walker was put at home, including the guide's. What's shown and scored is
+  // `Round.steps`, which counts only the search.
+  pub readonly steps: Size = 0,
+}
   // Home is always within reach, and never more steps away than have been walked.
   claim @maze.hints_lead_home(@pose.room, @steps)
 
