@@ -1,6 +1,6 @@
 // The state of the interface, and what the player can do to it.
 import ./disk { Lag, Picture }
-import ./game { Game }
+import ./game { Game, Round }
 import ./save { Save }
 import ./walker { Move }
 
@@ -18,9 +18,9 @@ pub const frame_time = 25ms
 type Glide { move: Move, frames: Size, frames_shown: Size = 0, set_off_at: Duration? = none }
 
 pub type App {
-  pub readonly game: Game,
-  pub readonly has_save: Bool = false,
-  earlier_best: Size = 0,
+  // All that outlasts a sitting, if there's a file to keep it in.
+  pub readonly save: Save,
+  pub readonly has_save_file: Bool = false,
   // This goes up whenever the game may have changed, so that an idle game isn't saved again.
   pub readonly changes: Size = 0,
   // A guide who was leading when the game was stopped waits for Enter.
@@ -33,74 +33,66 @@ pub type App {
 }
   // The best score never falls.
   claim every method {
-    if (old self).best() returns before and @best() returns now { now >= before }
+    if (old @save).best() returns before and @save.best() returns now { now >= before }
   }
 
-  // No change to the game goes uncounted. `act` counts for `make`.
-  claim every method except [make] { identical(@game, old @game) or @changes > old @changes }
+  // No change to the game or the best score goes uncounted. `act` counts for `make`.
+  claim every method except [make] { identical(@save, old @save) or @changes > old @changes }
 
 // Starts a game that isn't saved.
-pub fn App.new(seed: u64) -> App { App { game: Game.new(seed) } }
+pub fn App.new(seed: u64) -> App { App { save: Save { game: Game.new(seed) } } }
 
 pub fn App.from_save(take save: Save) -> App {
-  claim identical(result.to_save(), old save)
+  claim identical(result.save, old save)
 
-  Save { game, earlier_best } = take save
-  is_guide_waiting = game.round.is_guides_turn()
-  App { game, has_save: true, earlier_best, is_guide_waiting }
+  is_guide_waiting = save.game.round.is_guides_turn()
+  App { save, has_save_file: true, is_guide_waiting }
 }
 
-pub fn App.to_save(self) -> Save {
-  claim identical(result.game, @game)
-  claim if result.best() returns saved and @best() returns shown { saved == shown }
+pub fn App.round(self) -> read Round { @save.game.round }
 
-  Save { game: @game, earlier_best: @earlier_best }
-}
-
-pub fn App.best(self) -> Size { max(@earlier_best, @game.score()) }
-
-pub fn App.is_guide_leading(self) -> Bool { @game.round.is_guides_turn() and not @is_guide_waiting }
+pub fn App.is_guide_leading(self) -> Bool { @round().is_guides_turn() and not @is_guide_waiting }
 
 // An action that doesn't fit the moment, such as a step while the guide is leading, does nothing.
 pub fn App.act(edit self, action: Action) {
   // A round is retried just when the player has found the way home.
   claim if action is :retry {
-    if old @game.round.phase is :found {
-      @game.round.phase is :led_out and @game.round.number == old @game.round.number
+    if (old self).round().phase is :found {
+      @round().phase is :led_out and @round().number == (old self).round().number
     } else {
-      identical(@game, old @game)
+      identical(@save.game, old @save.game)
     }
   }
 
   @changes += 1
   match action {
-    :move(move) => if @game.round.is_players_turn() { @make(move) }
-    :chalk => if @game.round.is_players_turn() {
-      @game.round.toggle_chalk()
+    :move(move) => if @round().is_players_turn() { @make(move) }
+    :chalk => if @round().is_players_turn() {
+      @save.game.round.toggle_chalk()
       @news = none
     }
-    :hint => if @game.round.phase is :searching {
-      @news = if @game.round.spend_hint() { none } else { :out_of_hints }
+    :hint => if @round().phase is :searching {
+      @news = if @save.game.round.spend_hint() { none } else { :out_of_hints }
     }
-    :give_up => if @game.round.phase is :searching {
-      @game.round.give_up()
+    :give_up => if @round().phase is :searching {
+      @save.game.round.give_up()
       @news = none
     }
-    :retry => if @game.can_retry() {
-      @earlier_best = @best()  // The score is about to fall, and the best never does.
-      @game.retry()
+    :retry => if @save.game.can_retry() {
+      @save.earlier_best = @save.best()  // The score is about to fall, and the best never does.
+      @save.game.retry()
       (@news, @glide) = (none, none)
     }
     :carry_on if @is_guide_waiting => @is_guide_waiting = false
-    :carry_on => if @game.can_start_round() {
-      @game.start_round()
+    :carry_on => if @save.game.can_start_round() {
+      @save.game.start_round()
       (@news, @glide) = (none, none)
     }
   }
 }
 
 fn App.make(edit self, move: Move) {
-  if @game.round.make(move) {
+  if @save.game.round.make(move) {
     @news = none
     @glide = Glide { move, frames: player_frames }
   } else {
@@ -110,7 +102,7 @@ fn App.make(edit self, move: Move) {
 
 pub fn App.follow_guide(edit self) {
   @changes += 1
-  move = @game.round.follow_guide()
+  move = @save.game.round.follow_guide()
   @news = :guide_moved(move)
   @glide = Glide { move, frames: guide_frames }
 }

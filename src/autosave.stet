@@ -79,7 +79,7 @@ fn Tray.set_failed(edit self, is_failing: Bool) {
 
 // The view calls this on every pass. It quits the view if a signal has canceled it.
 pub fn hand_over_changes(app: App) {
-  if app.changes != Handover.changes_handed() { Handover.hand(app.to_save(), app.changes) }
+  if app.changes != Handover.changes_handed() { Handover.hand(app.save, app.changes) }
 
   // `ui.run` handles all the keys that have piled up before it waits, which can take many seconds
   // far from home. Saving and signals can't wait for that.

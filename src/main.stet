@@ -84,7 +84,7 @@ fn run_and_save(start: Save, edit file: SaveFile, screen: terminal.Screen) -> (u
         Handover.close()
 
         // A view that quit because of a signal wasn't quit by the player.
-        (if tasks.is_canceled() { ui.Ending.interrupted } else { ending }, app.to_save())
+        (if tasks.is_canceled() { ui.Ending.interrupted } else { ending }, app.save)
       },
     )
 

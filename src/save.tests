@@ -9,9 +9,9 @@ fn App.apply(edit self, event: Event) {
   match event {
     :press(action) => @act(action)
     :guide_moves => for _ in 0..5 {
-      if @game.round.is_guides_turn() { @follow_guide() }
+      if @round().is_guides_turn() { @follow_guide() }
     }
-    :step_home => if @game.round.phase is :searching { @step_toward_home() }
+    :step_home => if @round().phase is :searching { @step_toward_home() }
   }
 }
 
@@ -19,9 +19,9 @@ test "every moment of play reads back as it was" (seed: u64, events: List<Event>
   var app = App.new(seed)
   for event in events.first_items(100) {
     app.apply(event)
-    save = Save { game: app.game, earlier_best: best }
+    save = Save { game: app.save.game, earlier_best: best }
     back = Save.from_bytes(save.to_bytes())
-    expect back.game.round == app.game.round and back.game.score() == app.game.score()
+    expect back.game.round == app.round() and back.game.score() == app.save.game.score()
     expect back.earlier_best == best and back.to_bytes() == save.to_bytes()
   }
 }
@@ -31,7 +31,7 @@ fn sample() -> Save {
   var app = App.new(7)
   app.start_search()
   for event in [Event.step_home, :press(:chalk), :press(:hint)] { app.apply(event) }
-  Save { game: app.game, earlier_best: 250 }
+  Save { game: app.save.game, earlier_best: 250 }
 }
 
 const first_version_sample = "Q3VydmVkIFNwYWNlIE1hemUgc2F2ZQr9rflQQZSfWYJyME6VGPqEog36NjCt6exk"
@@ -56,7 +56,7 @@ test "a round that was won in the first version can be retried" {
   contents = codec.from_base64(first_version_win) else panic("it's base64")
   var app = App.from_save(Save.from_bytes(contents))
   app.act(:retry)
-  expect app.to_save().to_bytes() == Save { game: unbroken.game, earlier_best: 100 }.to_bytes()
+  expect app.save.to_bytes() == Save { game: unbroken.save.game, earlier_best: 100 }.to_bytes()
 }
 
 test "a won round whose save was given another seed is retried in the saved maze" {
@@ -64,13 +64,13 @@ test "a won round whose save was given another seed is retried in the saved maze
   winner.win_round()
 
   // The seed is the last thing in a save.
-  var body = bytes.encode(winner.to_save())
+  var body = bytes.encode(winner.save)
   body[body.size - 1] = 8
   var app = App.from_save(Save.from_bytes(concat([heading, crc.crc64(0, body).le_bytes(), body])))
-  expect app.game.seed == 8 and app.game.score() == 100
+  expect app.save.game.seed == 8 and app.save.game.score() == 100
   app.act(:retry)
-  expect app.game.round.phase is :led_out and app.game.score() == 0 and app.best() == 100
-  expect app.game.round.walker.maze == winner.game.round.walker.maze
+  expect app.round().phase is :led_out and app.save.game.score() == 0 and app.save.best() == 100
+  expect app.round().walker.maze == winner.round().walker.maze
 }
 
 test "a save that's cut short, added to or has any bit changed is refused" {
@@ -93,7 +93,7 @@ test "other files are refused, each with its reason" {
 }
 
 fn App.after_a_stop(self) -> App {
-  var app = App.from_save(Save.from_bytes(@to_save().to_bytes()))
+  var app = App.from_save(Save.from_bytes(@save.to_bytes()))
   if app.is_guide_waiting { app.act(:carry_on) }
   app
 }
@@ -109,7 +109,8 @@ test "stopping after every event changes nothing, in this round or later ones" (
     unbroken.apply(event)
     broken.apply(event)
     broken = broken.after_a_stop()
-    expect broken.game.round == unbroken.game.round and broken.game.score() == unbroken.game.score()
-    expect broken.best() == unbroken.best()
+    expect broken.round() == unbroken.round()
+      and broken.save.game.score() == unbroken.save.game.score()
+    expect broken.save.best() == unbroken.save.best()
   }
 }

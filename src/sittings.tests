@@ -557,7 +557,7 @@ test "a suspended game has saved all that I did, however the keys and the saves 
         unsaved.act(action)
       } else {
         game.suspend()
-        expect saved().round == unsaved.game.round
+        expect saved().round == unsaved.round()
         game.resume()
       }
     }

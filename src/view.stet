@@ -91,7 +91,7 @@ pub fn show(edit app: App, size: (Int, Int), has_save_failed: Bool = false) {
   // It's dropped while the disk is hidden, so there's a full pause after that too.
   if app.picture is not none
       and app.is_guide_leading()
-      and ui.every(app.game.round.phase.name, guide_pace) {
+      and ui.every(app.round().phase.name, guide_pace) {
     app.follow_guide()
   }
 }
@@ -139,7 +139,7 @@ fn wide_layout(app: App, warnings: [Line], rows: Size, show_disk: fn(ui.Length))
 fn narrow_layout(app: App, warnings: [Line], columns: Size, rows: Size, show_disk: fn(ui.Length)) {
   status_now = status_lines(status(app), columns)
   message_now = lines.wrapped(message(app).join(" "), columns)
-  most_key_rows = key_lines(if app.has_save { [[not_saved]] } else { [] }, columns).size
+  most_key_rows = key_lines(if app.has_save_file { [[not_saved]] } else { [] }, columns).size
   above = lines.padded(status_now, status_lines(longest_status(app), columns).size)
   below = lines.padded(message_now, most_message_rows(app, columns))
     + lines.padded(key_lines(warnings, columns), most_key_rows)
@@ -148,7 +148,7 @@ fn narrow_layout(app: App, warnings: [Line], columns: Size, rows: Size, show_dis
   if spare_rows < notice.size {
     // The message ends by offering a retry, so that's said earlier if it would be cut off.
     is_message_cut = warnings.size + status_now.size + notice.size + message_now.size > rows
-    offers: List<Line> = if is_message_cut and app.game.can_retry() {
+    offers: List<Line> = if is_message_cut and app.save.game.can_retry() {
       [key_runs("r", " retry")]
     } else {
       []
@@ -182,7 +182,7 @@ fn key_lines(warnings: [Line], columns: Size) -> List<Line> {
 
 // Only the message that opens practice can be longer than a round's.
 fn most_message_rows(app: App, columns: Size) -> Size {
-  if app.game.round.phase is not :practice { return round_message_rows }
+  if app.round().phase is not :practice { return round_message_rows }
   max(round_message_rows, lines.wrapped("{welcome} {task_text(:practice)}", columns).size)
 }
 
@@ -194,7 +194,7 @@ fn key_runs(keys: Str, job: Str) -> List<Run> {
 // than a held key takes to repeat. So the last picture is kept while nothing has changed, and also
 // stands for a glide's first frame. A move is then drawn by the glide's timer, and not by its key.
 fn maze_picture(app: App, columns: Size, rows: Size) -> Frozen<Picture> {
-  round = app.game.round
+  round = app.round()
   scene = Scene {
     maze: round.walker.maze,
     pose: round.walker.pose,
@@ -213,18 +213,18 @@ fn maze_picture(app: App, columns: Size, rows: Size) -> Frozen<Picture> {
 }
 
 fn status(app: App) -> List<Text> {
-  round = app.game.round
-  status_with(app, score: app.game.score(), steps: round.steps, hints: round.hints_left())
+  round = app.round()
+  status_with(app, score: app.save.game.score(), steps: round.steps, hints: round.hints_left())
 }
 
 // Returns the status with each number at its largest for this round.
 fn longest_status(app: App) -> List<Text> {
-  hints = hint_allowance(app.game.round.number)
-  status_with(app, score: app.game.perfect_score(), steps: planned_steps, hints: hints)
+  hints = hint_allowance(app.round().number)
+  status_with(app, score: app.save.game.perfect_score(), steps: planned_steps, hints: hints)
 }
 
 fn status_with(app: App, score: Size, steps: Size, hints: Size) -> List<Text> {
-  round = app.game.round
+  round = app.round()
   par = par_for_round(round.number)
   var phrases: List<Text> = if round.phase is :practice {
     ["Practice"]
@@ -232,7 +232,7 @@ fn status_with(app: App, score: Size, steps: Size, hints: Size) -> List<Text> {
     ["Round {round.number}", "Score {score}", "Steps {steps}", "Par {par}", "Hints {hints}"]
   }
 
-  if app.has_save { phrases.push("Best {max(app.best(), score)}") }
+  if app.has_save_file { phrases.push("Best {max(app.save.best(), score)}") }
   phrases
 }
 
@@ -253,7 +253,7 @@ table direction_text(quarters_right: Side) -> Str {
 // Returns what has just happened, if anything, and then what to do.
 fn message(app: App) -> List<Text> {
   if app.is_guide_waiting { return ["Press Enter to go on."] }
-  round = app.game.round
+  round = app.round()
   var sentences = List<Text>()
   if event_text(app) is some(event) { sentences.push(event) }
   if round.hint is some(hint) and round.hint_direction() is some(direction) {
@@ -267,7 +267,7 @@ fn message(app: App) -> List<Text> {
 }
 
 fn event_text(app: App) -> Text? {
-  round = app.game.round
+  round = app.round()
   match (round.phase, app.news) {
     (_, some(:bumped)) => "A wall is in the way."
     (_, some(:out_of_hints)) => "You have no hints left."

@@ -47,14 +47,14 @@ fn Player.wait(edit self, time: Duration) -> Text {
   @screen()
 }
 
-fn Player.pose(self) -> Pose { @app.game.round.walker.pose }
+fn Player.pose(self) -> Pose { @app.round().walker.pose }
 
 fn Player.finish_glide(edit self) {
   while @app.lag() is not none { @app.next_frame(0s) }
 }
 
 Player is Playable {
-  fn current_round(self) -> read Round { @app.game.round }
+  fn current_round(self) -> read Round { @app.round() }
 
   fn carry_on(edit self) { _ = @press("\r") }
 
@@ -84,7 +84,7 @@ test "the arrows and the letters both circle a pillar in five turns" {
   corner = each("{up}{right}", "{up}{left}", "{down}{left}", "wd", "wa", "sd")
   for turns in 1..=5 {
     _ = player.press(corner)
-    expect player.app.game.round.walker.pose.room.is_home() == (turns == 5)
+    expect player.app.round().walker.pose.room.is_home() == (turns == 5)
   }
 }
 
@@ -120,7 +120,7 @@ test "the guide says what it has just done, on the way out and on the way home" 
       loop {
         before = player.pose()
         screen = player.wait(guide_pace)
-        if player.app.game.round.phase != phase { break }
+        if player.app.round().phase != phase { break }
         words = words_for(before, player.pose())
         expect screen.contains("The guide {words}.")
         said.add("{phase.name} {words}")
@@ -135,13 +135,13 @@ test "the guide moves by itself, and keys don't disturb it" {
   var player = Player.new(), idle = Player.new()
   expect player.press("\r").contains("Remember the way.")
   expect player.wait(guide_pace).contains("The guide ")
-  while player.app.game.round.phase is :led_out {
+  while player.app.round().phase is :led_out {
     _ = player.press("wwachgr\r")
     _ = player.wait(guide_pace)
   }
 
   idle.start_search()
-  expect player.app.game.round == idle.app.game.round
+  expect player.app.round() == idle.app.round()
     and player.screen().contains("The guide has left you.")
 }
 
@@ -188,12 +188,12 @@ test "practice has no hints and can't be given up, and a round starts with no ol
 test "walking into a wall says so" {
   var player = Player.new()
   player.start_search()
-  while player.app.game.round.walker.maze.is_open(player.app.game.round.walker.pose) {
+  while player.app.round().walker.maze.is_open(player.app.round().walker.pose) {
     _ = player.press(up)
   }
 
-  before = player.app.game.round
-  expect player.press(up).contains("A wall is in the way.") and player.app.game.round == before
+  before = copy player.app.round()
+  expect player.press(up).contains("A wall is in the way.") and player.app.round() == before
 }
 
 test "chalk is found again by the long way round a pillar, and can be rubbed out" {
@@ -259,7 +259,7 @@ test "the hint's arrow and words point to a room nearer home, whichever way the 
   var player = Player.new(each(both_layouts), u64(each(1, 2)))
   player.start_search()
   expect player.sees(is_hint) is none
-  maze = player.app.game.round.walker.maze
+  maze = player.app.round().walker.maze
   _ = player.press("h")
   for _ in 0..4 {
     side = player.sees(is_hint) else panic("there's no arrow")
@@ -285,7 +285,7 @@ test "chalk works in a round too, and its letters start again after Z" {
 test "a round starts with no chalk" {
   var player = Player.new()
   _ = player.press("c\r")
-  expect player.app.game.round.chalk.mark_in(player.app.game.round.walker.pose.room) is none
+  expect player.app.round().chalk.mark_in(player.app.round().walker.pose.room) is none
 }
 
 test "doing what each hint says is a shortest route" {
@@ -340,7 +340,7 @@ test "a glide starts from the picture that was showing, whoever moves" {
   }
 
   _ = player.press("\r")
-  while player.app.game.round.phase is :led_out {
+  while player.app.round().phase is :led_out {
     before = player.disk_rows()
     _ = player.wait(guide_pace)
     expect player.disk_rows() == before
@@ -428,7 +428,7 @@ test "at 30 by 12 and 20 by 24, the whole notice takes the disk's place, and key
   _ = player.press("w")
   player.set_size((80, 24))
   expect player.sees(is_home) == 2
-  expect player.app.game.round.walker.maze.steps_home(player.pose().room) == 1
+  expect player.app.round().walker.maze.steps_home(player.pose().room) == 1
 }
 
 fn App.after(take self, actions: [Action]) -> App {
@@ -487,13 +487,13 @@ fn moments_of(stage: Stage, start: App = App.new(7)) -> List<App> {
 }
 
 fn saved_game(earlier_best: Size = 0) -> App {
-  App.from_save(Save { game: App.new(7).game, earlier_best })
+  App.from_save(Save { game: App.new(7).save.game, earlier_best })
 }
 
 // The same moments in a saved game, and also a guide who waits.
 fn saved_moments_of(stage: Stage, earlier_best: Size) -> List<App> {
   moments = moments_of(stage, saved_game(earlier_best))
-  moments + [App.from_save(moments[0].to_save())]
+  moments + [App.from_save(moments[0].save)]
 }
 
 fn frame_of(app: App, columns: Int, rows: Int, has_save_failed: Bool = false) -> tui.Frame {
@@ -513,20 +513,20 @@ const panel_keys: List<Text> = [
 
 // Expects every word, with no row ending between a number and its name or a key and its job.
 fn expect_all_words(app: App, frame: tui.Frame, has_save_failed: Bool) {
-  round = app.game.round
+  round = app.round()
   var counts: List<Text> = if round.phase is :practice {
     ["Practice"]
   } else {
     [
       "Round {round.number}",
-      "Score {app.game.score()}",
+      "Score {app.save.game.score()}",
       "Steps {round.steps}",
       "Par {2 + 2 * round.number}",
       "Hints {round.hints_left()}",
     ]
   }
 
-  if app.has_save { counts.push("Best {app.best()}") }
+  if app.has_save_file { counts.push("Best {app.save.best()}") }
   words = words_in(frame)
   in_panel = words.strip_prefix("CURVED SPACE MAZE ")
   keys = if in_panel is none { brief_keys } else { panel_keys }
@@ -544,7 +544,7 @@ fn expect_readable(moments: [App], columns: Int, rows: Int) {
   if columns < 30 { expect bounds is none } else if rows >= 16 { expect bounds is not none }
   for app in moments {
     for has_save_failed in [false, true] {
-      if has_save_failed and not app.has_save { continue }
+      if has_save_failed and not app.has_save_file { continue }
       frame = frame_of(app, columns, rows, has_save_failed)
       expect disk_bounds(frame) == bounds
       if bounds is none {
@@ -629,12 +629,12 @@ test "with Caps Lock on, a player can move, take a hint, chalk, give up and quit
 fn outcome(app: App, key: Char) -> (Round, Text, Bool) {
   var player = Player.of(app, (30, 16))
   screen = player.press("{key}")
-  (player.app.game.round, screen, player.session.has_quit())
+  (player.app.round(), screen, player.session.has_quit())
 }
 
 test "each capital does just what its small letter does, in every phase of the game" {
   moments = moments_of(:practice) + moments_of(:round(1))
-  expect Phase.all.all(phase => moments.any(app => app.game.round.phase == phase))
+  expect Phase.all.all(phase => moments.any(app => app.round().phase == phase))
   for capital in "ABCDEFGHIJKLMNOPQRSTUVWXYZ".chars {
     for app in moments {
       expect outcome(app, capital) == outcome(app, capital.lower_ascii())
@@ -720,13 +720,13 @@ test "a guide who was leading waits for Enter, which only sets it going again" {
   var app = saved_game()
   if each(true, false) { app.start_search() }
   app = app.after([:carry_on, :give_up])
-  var player = Player.of(App.from_save(app.to_save()), (80, 24))
+  var player = Player.of(App.from_save(app.save), (80, 24))
   first = player.press("wasdchgr")
   expect first.contains("Press Enter to go on.") and player.wait(3s) == first
-  expect not player.press("\r").contains("go on") and player.app.game.round == app.game.round
+  expect not player.press("\r").contains("go on") and player.app.round() == app.round()
   _ = player.wait(guide_pace)
   app.follow_guide()
-  expect player.app.game.round == app.game.round
+  expect player.app.round() == app.round()
 }
 
 test "a window with one row beside the notice gives it to Not saved" {
@@ -741,7 +741,7 @@ fn Player.expect_words(edit self, phrases: [Str]) {
 // Waits until the guide has finished, and returns the moves that it made.
 fn Player.watch_guide(edit self) -> List<Text> {
   var moves = List<Text>()
-  while @app.game.round.is_guides_turn() {
+  while @app.round().is_guides_turn() {
     before = @pose()
     _ = @wait(guide_pace)
     moves.push(words_for(before, @pose()))
@@ -921,7 +921,7 @@ test "the guide stops while the window is too small, on the way out and on the w
 test "a waiting guide needs just one Enter, which can be pressed while the maze is hidden" {
   var app = saved_game().after([:carry_on])
   for _ in 0..4 { app.follow_guide() }
-  var player = Player.of(App.from_save(app.to_save()), (80, 10))
+  var player = Player.of(App.from_save(app.save), (80, 10))
   player.idle(1)
   player.resize((80, 24))
   player.idle(3)
@@ -966,12 +966,12 @@ test "the guide moves only once the maze has been on the screen for a whole paus
       _ = player.screen()
     }
 
-    before = player.app.game.round
+    before = copy player.app.round()
     if spell.size is some((columns, rows)) { player.set_size((columns, rows)) }
     if is_drawn_at_once { _ = player.screen() }
     _ = player.wait(spell.time())
     seen_for = if disk_bounds(player.frame()) is none { 0s } else { seen_for + spell.time() }
-    if seen_for < 800ms { expect player.app.game.round == before }
+    if seen_for < 800ms { expect player.app.round() == before }
   }
 }
 

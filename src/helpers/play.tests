@@ -23,7 +23,7 @@ pub Game is Playable {
 }
 
 pub App is Playable {
-  fn current_round(self) -> read Round { @game.round }
+  fn current_round(self) -> read Round { @round() }
 
   fn carry_on(edit self) { @act(:carry_on) }
 
