@@ -1,10 +1,12 @@
 // A Session runs the view with no terminal.
 import ./helpers/cells { Cell, cells_in, chalk_cyan, hint_green, home_gold, player_red, words_of }
-import ./game { Round }
+import ./game { Phase, Round }
 import ./helpers/play { Playable }
 import ./helpers/seed_7
 import ./save { Save }
-import ./tiling { Pose }
+import ./tiling { Pose, Side }
+import ./view/words { message }
+import ./walker { Move }
 
 const up = "\x1b[A"
 const down = "\x1b[B"
