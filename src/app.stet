@@ -1,5 +1,5 @@
 // The state of the interface, and what the player can do to it.
-import ./disk { Lag, Picture }
+import ./disk { Lag }
 import ./game { Game, Round }
 import ./save { Save }
 import ./walker { Move }
@@ -27,9 +27,6 @@ pub type App {
   pub readonly is_guide_waiting: Bool = false,
   pub readonly news: News? = none,
   glide: Glide? = none,
-  // The disk as the view last showed it, if it did. It's frozen, since an App is copied for every
-  // key.
-  pub readonly picture: Frozen<Picture>? = none,
 }
   // The best score never falls.
   claim every method {
@@ -113,10 +110,6 @@ pub fn App.lag(self) -> Lag? {
   done = F64(glide.frames_shown) / F64(glide.frames)
   Lag { move: glide.move, share: 1.0 - done * done * (3.0 - 2.0 * done) }
 }
-
-pub fn App.keep_picture(edit self, take picture: Frozen<Picture>?) { @picture = picture }
-
-pub fn App.is_glide_starting(self) -> Bool { @glide?.frames_shown == 0 }
 
 // Skips the frames that are overdue, so that slow drawing doesn't make a glide last longer.
 pub fn App.next_frame(edit self, now: Duration) {

@@ -305,12 +305,3 @@ pub fn draw(edit frame: Frame, scene: Scene) {
 
   write_labels(edit frame, label_cells, scene.chalk.mark_in(Room.home()))
 }
-
-// A disk that has been drawn, and can be shown again for far less.
-pub type Picture { pub readonly scene: Scene, pub readonly frame: Frame }
-
-pub fn Picture.new(take scene: Scene, columns: Size, rows: Size) -> Picture {
-  var frame = Frame.new((columns, rows))
-  draw(edit frame, scene)
-  Picture { scene, frame }
-}

@@ -50,9 +50,9 @@ table exit_code(ending: ui.Ending) -> u8 {
 }
 
 fn play_unsaved(seed: u64) -> u8 {
-  var app = App.new(seed)
+  var state = view.State.new(App.new(seed))
   exit_code(on_screen(screen => with ScreenIo = screen.io() {
-    ui.run(edit app, screen_options, (edit draft, edit provider) => with ui.View = edit provider {
+    ui.run(edit state, screen_options, (edit draft, edit provider) => with ui.View = edit provider {
       view.show(edit draft, ScreenIo.size())
     })
   }))
@@ -70,21 +70,25 @@ fn run_and_save(start: Save, edit file: SaveFile, screen: terminal.Screen) -> (u
     (_, outcome) = tasks.all(
       () => autosave.keep_saving(edit file, start, wakers.saver),
       () => {
-        var app = App.from_save(start)
+        var state = view.State.new(App.from_save(start))
         options = ui.Options { ..screen_options, redraw_on: wakers.view }
         ending = with ScreenIo = screen.io() {
           with ScreenIo = SavingScreen { waker: wakers.view } {
-            ui.run(edit app, options, (edit draft, edit provider) => with ui.View = edit provider {
-              view.show(edit draft, ScreenIo.size(), has_save_failed: Handover.has_failed())
-              autosave.hand_over_changes(draft)
-            })
+            ui.run(
+              edit state,
+              options,
+              (edit draft, edit provider) => with ui.View = edit provider {
+                view.show(edit draft, ScreenIo.size(), has_save_failed: Handover.has_failed())
+                autosave.hand_over_changes(draft.app)
+              },
+            )
           }
         }
 
         Handover.close()
 
         // A view that quit because of a signal wasn't quit by the player.
-        (if tasks.is_canceled() { ui.Ending.interrupted } else { ending }, app.save)
+        (if tasks.is_canceled() { ui.Ending.interrupted } else { ending }, state.app.save)
       },
     )
 

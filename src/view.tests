@@ -13,14 +13,14 @@ const down = "\x1b[B"
 const right = "\x1b[C"
 const left = "\x1b[D"
 
-type Player { app: App, size: (Int, Int), session: ui.Session, has_save_failed: Bool }
+type Player { state: State, size: (Int, Int), session: ui.Session, has_save_failed: Bool }
 
 fn Player.new(size: (Int, Int) = (80, 24), seed: u64 = 1) -> Player {
   Player.of(App.new(seed), size)
 }
 
 fn Player.of(take app: App, size: (Int, Int), has_save_failed: Bool = false) -> Player {
-  Player { app, size, session: ui.Session.new(size), has_save_failed }
+  Player { state: State.new(app), size, session: ui.Session.new(size), has_save_failed }
 }
 
 // The view doesn't run until the next frame.
@@ -31,9 +31,9 @@ fn Player.set_size(edit self, size: (Int, Int)) {
 
 fn Player.frame(edit self) -> tui.Frame {
   (size, has_save_failed) = (@size, @has_save_failed)
-  edit app = @app
+  edit state = @state
   @session.render((edit provider) => with ui.View = edit provider {
-    show(edit app, size, has_save_failed)
+    show(edit state, size, has_save_failed)
   })
 }
 
@@ -49,14 +49,16 @@ fn Player.wait(edit self, time: Duration) -> Text {
   @screen()
 }
 
-fn Player.pose(self) -> Pose { @app.round().walker.pose }
+fn Player.round(self) -> Round { @state.app.round() }
+
+fn Player.pose(self) -> Pose { @state.app.round().walker.pose }
 
 fn Player.finish_glide(edit self) {
-  while @app.lag() is not none { @app.next_frame(0s) }
+  while @state.app.lag() is not none { @state.app.next_frame(0s) }
 }
 
 Player is Playable {
-  fn current_round(self) -> read Round { @app.round() }
+  fn current_round(self) -> read Round { @state.app.round() }
 
   fn carry_on(edit self) { _ = @press("\r") }
 
@@ -86,7 +88,7 @@ test "the arrows and the letters both circle a pillar in five turns" {
   corner = each("{up}{right}", "{up}{left}", "{down}{left}", "wd", "wa", "sd")
   for turns in 1..=5 {
     _ = player.press(corner)
-    expect player.app.round().walker.pose.room.is_home() == (turns == 5)
+    expect player.pose().room.is_home() == (turns == 5)
   }
 }
 
@@ -122,7 +124,7 @@ test "the guide says what it has just done, on the way out and on the way home" 
       loop {
         before = player.pose()
         screen = player.wait(guide_pace)
-        if player.app.round().phase != phase { break }
+        if player.round().phase != phase { break }
         words = words_for(before, player.pose())
         expect screen.contains("The guide {words}.")
         said.add("{phase.name} {words}")
@@ -137,14 +139,13 @@ test "the guide moves by itself, and keys don't disturb it" {
   var player = Player.new(), idle = Player.new()
   expect player.press("\r").contains("Remember the way.")
   expect player.wait(guide_pace).contains("The guide ")
-  while player.app.round().phase is :led_out {
+  while player.round().phase is :led_out {
     _ = player.press("wwachgr\r")
     _ = player.wait(guide_pace)
   }
 
   idle.start_search()
-  expect player.app.round() == idle.app.round()
-    and player.screen().contains("The guide has left you.")
+  expect player.round() == idle.round() and player.screen().contains("The guide has left you.")
 }
 
 test "getting home is scored, and Enter starts the next round" {
@@ -190,12 +191,10 @@ test "practice has no hints and can't be given up, and a round starts with no ol
 test "walking into a wall says so" {
   var player = Player.new()
   player.start_search()
-  while player.app.round().walker.maze.is_open(player.app.round().walker.pose) {
-    _ = player.press(up)
-  }
+  while player.round().walker.maze.is_open(player.pose()) { _ = player.press(up) }
 
-  before = copy player.app.round()
-  expect player.press(up).contains("A wall is in the way.") and player.app.round() == before
+  before = player.round()
+  expect player.press(up).contains("A wall is in the way.") and player.round() == before
 }
 
 test "chalk is found again by the long way round a pillar, and can be rubbed out" {
@@ -261,7 +260,7 @@ test "the hint's arrow and words point to a room nearer home, whichever way the 
   var player = Player.new(each(both_layouts), u64(each(1, 2)))
   player.start_search()
   expect player.sees(is_hint) is none
-  maze = player.app.round().walker.maze
+  maze = player.round().walker.maze
   _ = player.press("h")
   for _ in 0..4 {
     side = player.sees(is_hint) else panic("there's no arrow")
@@ -287,7 +286,7 @@ test "chalk works in a round too, and its letters start again after Z" {
 test "a round starts with no chalk" {
   var player = Player.new()
   _ = player.press("c\r")
-  expect player.app.round().chalk.mark_in(player.app.round().walker.pose.room) is none
+  expect player.round().chalk.mark_in(player.pose().room) is none
 }
 
 test "doing what each hint says is a shortest route" {
@@ -326,7 +325,7 @@ test "the view glides to the new room within a fifth of a second, and then rests
   screens.add(player.press(up))
   for _ in 0..8 { screens.add(player.wait(frame_time)) }
   expect screens.size >= 5
-  expect player.app.lag() is none and player.session.next_timeout() is none
+  expect player.state.app.lag() is none and player.session.next_timeout() is none
 }
 
 // The rows between the words, in the narrow layout.
@@ -342,7 +341,7 @@ test "a glide starts from the picture that was showing, whoever moves" {
   }
 
   _ = player.press("\r")
-  while player.app.round().phase is :led_out {
+  while player.round().phase is :led_out {
     before = player.disk_rows()
     _ = player.wait(guide_pace)
     expect player.disk_rows() == before
@@ -430,7 +429,7 @@ test "at 30 by 12 and 20 by 24, the whole notice takes the disk's place, and key
   _ = player.press("w")
   player.set_size((80, 24))
   expect player.sees(is_home) == 2
-  expect player.app.round().walker.maze.steps_home(player.pose().room) == 1
+  expect player.round().walker.maze.steps_home(player.pose().room) == 1
 }
 
 fn App.after(take self, actions: [Action]) -> App {
@@ -631,7 +630,7 @@ test "with Caps Lock on, a player can move, take a hint, chalk, give up and quit
 fn outcome(app: App, key: Char) -> (Round, Text, Bool) {
   var player = Player.of(app, (30, 16))
   screen = player.press("{key}")
-  (player.app.round(), screen, player.session.has_quit())
+  (player.round(), screen, player.session.has_quit())
 }
 
 test "each capital does just what its small letter does, in every phase of the game" {
@@ -725,10 +724,10 @@ test "a guide who was leading waits for Enter, which only sets it going again" {
   var player = Player.of(App.from_save(app.save), (80, 24))
   first = player.press("wasdchgr")
   expect first.contains("Press Enter to go on.") and player.wait(3s) == first
-  expect not player.press("\r").contains("go on") and player.app.round() == app.round()
+  expect not player.press("\r").contains("go on") and player.round() == app.round()
   _ = player.wait(guide_pace)
   app.follow_guide()
-  expect player.app.round() == app.round()
+  expect player.round() == app.round()
 }
 
 test "a window with one row beside the notice gives it to Not saved" {
@@ -743,7 +742,7 @@ fn Player.expect_words(edit self, phrases: [Str]) {
 // Waits until the guide has finished, and returns the moves that it made.
 fn Player.watch_guide(edit self) -> List<Text> {
   var moves = List<Text>()
-  while @app.round().is_guides_turn() {
+  while @round().is_guides_turn() {
     before = @pose()
     _ = @wait(guide_pace)
     moves.push(words_for(before, @pose()))
@@ -959,7 +958,7 @@ test "the guide moves only once the maze has been on the screen for a whole paus
   is_going_home: Bool,
 ) {
   var player = Player.new((40, 16), 7)
-  if is_going_home { player.app.start_search() }
+  if is_going_home { player.state.app.start_search() }
   _ = player.press(if is_going_home { "g" } else { "\r" })
   var seen_for = 0s
   for (spell, is_drawn_at_once) in spells.first_items(20) {
@@ -968,12 +967,12 @@ test "the guide moves only once the maze has been on the screen for a whole paus
       _ = player.screen()
     }
 
-    before = copy player.app.round()
+    before = player.round()
     if spell.size is some((columns, rows)) { player.set_size((columns, rows)) }
     if is_drawn_at_once { _ = player.screen() }
     _ = player.wait(spell.time())
     seen_for = if disk_bounds(player.frame()) is none { 0s } else { seen_for + spell.time() }
-    if seen_for < 800ms { expect player.app.round() == before }
+    if seen_for < 800ms { expect player.round() == before }
   }
 }
 
@@ -982,17 +981,16 @@ test "except on a glide's first frame, the screen is what it would be with no pi
   is_searching: Bool,
 ) {
   var player = Player.new((40, 16), 7)
-  if is_searching { player.app.start_search() }
+  if is_searching { player.state.app.start_search() }
   for (spell, comes_to_rest) in spells.first_items(10) {
     if spell.key is some(key) { player.send_any_key(key) }
     if spell.size is some((columns, rows)) { player.set_size((columns, rows)) }
     _ = player.screen()
     _ = player.wait(spell.time())
     if comes_to_rest { player.finish_glide() }
-    if player.app.is_glide_starting() { continue }
-    var fresh = copy player.app
-    fresh.keep_picture(none)
-    expect cells_in(player.frame()) == cells_in(frame_of(fresh, player.size.0, player.size.1))
+    if player.state.app.lag()?.share == 1.0 { continue }
+    fresh = frame_of(player.state.app, player.size.0, player.size.1)
+    expect cells_in(player.frame()) == cells_in(fresh)
   }
 }
 
@@ -1001,9 +999,9 @@ test "a glide shows all of its frames if there's time, and otherwise skips some"
   var player = Player.new((40, 16))
   _ = player.press("w")
   for _ in 0..frames {
-    expect player.app.lag() is not none
+    expect player.state.app.lag() is not none
     _ = player.wait(time_to_draw)
   }
 
-  expect player.app.lag() is none
+  expect player.state.app.lag() is none
 }
