@@ -1,12 +1,17 @@
 // A Session runs the view with no terminal.
+import extra/tui
 import ./helpers/cells { Cell, cells_in, chalk_cyan, hint_green, home_gold, player_red, words_of }
+import ./app { Action, frame_time }
 import ./game { Phase, Round }
 import ./helpers/play { Playable }
 import ./helpers/seed_7
 import ./save { Save }
 import ./tiling { Pose, Side }
+import ./view/keys { bindings }
 import ./view/words { message }
 import ./walker { Move }
+
+const guide_pace = 800ms
 
 const up = "\x1b[A"
 const down = "\x1b[B"
