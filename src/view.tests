@@ -1,83 +1,18 @@
-// A Session runs the view with no terminal.
-import extra/tui
-import ./helpers/cells { Cell, cells_in, chalk_cyan, hint_green, home_gold, player_red, words_of }
-import ./app { Action, frame_time }
-import ./game { Phase, Round }
+import extra/tui { Frame }
+import ./app { frame_time }
+import ./game { Phase }
+import ./helpers/cells {
+  Bounds, Cell, cells_in, chalk_cyan, disk_bounds, home_gold, is_disk, is_hint, is_home, is_mark_a,
+  words_in,
+}
+import ./helpers/moments { Stage, after, moments_of, saved_game, saved_moments_of }
 import ./helpers/play { Playable }
+import ./helpers/player as players {
+  Columns, Player, Rows, Spell, down, enlarge, frame_of, guide_pace, left, outcome, right, up,
+  words_for,
+}
 import ./helpers/seed_7
-import ./save { Save }
-import ./tiling { Pose, Side }
-import ./view/keys { bindings }
 import ./view/words { message }
-import ./walker { Move }
-
-const guide_pace = 800ms
-
-const up = "\x1b[A"
-const down = "\x1b[B"
-const right = "\x1b[C"
-const left = "\x1b[D"
-
-type Player { state: State, size: (Int, Int), session: ui.Session, has_save_failed: Bool }
-
-fn Player.new(size: (Int, Int) = (80, 24), seed: u64 = 1) -> Player {
-  Player.of(App.new(seed), size)
-}
-
-fn Player.of(take app: App, size: (Int, Int), has_save_failed: Bool = false) -> Player {
-  Player { state: State.new(app), size, session: ui.Session.new(size), has_save_failed }
-}
-
-// The view doesn't run until the next frame.
-fn Player.set_size(edit self, size: (Int, Int)) {
-  @size = size
-  @session.resize(size)
-}
-
-fn Player.frame(edit self) -> tui.Frame {
-  (size, has_save_failed) = (@size, @has_save_failed)
-  edit state = @state
-  @session.render((edit provider) => with ui.View = edit provider {
-    show(edit state, size, has_save_failed)
-  })
-}
-
-fn Player.screen(edit self) -> Text { @frame().text() }
-
-fn Player.press(edit self, keys: Str) -> Text {
-  @session.send_keys(keys)
-  @screen()
-}
-
-fn Player.wait(edit self, time: Duration) -> Text {
-  @session.advance(time)
-  @screen()
-}
-
-fn Player.round(self) -> Round { @state.app.round() }
-
-fn Player.pose(self) -> Pose { @state.app.round().walker.pose }
-
-fn Player.finish_glide(edit self) {
-  while @state.app.lag() is not none { @state.app.next_frame(0s) }
-}
-
-Player is Playable {
-  fn current_round(self) -> read Round { @state.app.round() }
-
-  fn carry_on(edit self) { _ = @press("\r") }
-
-  fn let_guide_move(edit self) { _ = @wait(guide_pace) }
-
-  fn make_move(edit self, move: Move) {
-    _ = @press(match move {
-      :forward => up
-      :backward => down
-      :turn_left => left
-      :turn_right => right
-    })
-  }
-}
 
 test "the first screen says how to play, on a wide terminal or a narrow one" {
   var player =
@@ -110,14 +45,6 @@ test "each key moves the way that it's labeled" {
 
   _ = player.press(keys[each(0, 1)])
   expect player.pose() == expected
-}
-
-// Returns the words for the move from one pose to the next.
-fn words_for(before: Pose, after: Pose) -> Str {
-  if after == before.turned(1) { return "turns right" }
-  if after == before.turned(3) { return "turns left" }
-  expect after == before.stepped()
-  "steps forward"
 }
 
 test "the guide says what it has just done, on the way out and on the way home" {
@@ -210,35 +137,6 @@ test "chalk is found again by the long way round a pillar, and can be rubbed out
   expect not player.press(" ").contains("Your chalk")
   expect player.press("c").contains("Your chalk mark B is here.")
 }
-
-// Returns where the player sees the cells that `is_wanted` picks, once the view is at rest, in
-// quarter turns to the right of straight up. Returns none if there are no such cells.
-fn Player.sees(edit self, is_wanted: fn(Cell) -> Bool) -> Side? {
-  @finish_glide()
-  cells = cells_in(@frame())
-  (player_x, player_y) = middle_of(cells.filter(cell => cell.style.color == player_red))
-    else panic("the player isn't drawn")
-  (x, y) = try middle_of(cells.filter(cell => is_wanted(cell)))
-  (across, above) = (x - player_x, player_y - y)
-  if above.abs() > across.abs() {
-    if above > 0.0 { 0 } else { 2 }
-  } else {
-    if across > 0.0 { 1 } else { 3 }
-  }
-}
-
-// A row counts as two columns.
-fn middle_of(cells: [Cell]) -> (F64, F64)? {
-  if cells.is_empty() { return none }
-  count = F64(cells.size)
-  (F64(cells.sum(cell => cell.column)) / count, F64(cells.sum(cell => 2 * cell.row)) / count)
-}
-
-fn is_hint(cell: Cell) -> Bool { cell.style.color == hint_green }
-
-fn is_mark_a(cell: Cell) -> Bool { cell.glyph == 'A' and cell.style.background == chalk_cyan }
-
-fn is_home(cell: Cell) -> Bool { cell.glyph == '⌂' and cell.style.background == home_gold }
 
 // One has the words beside the disk, and the other has them above and below it.
 const both_layouts = [(80, 24), (50, 28)]
@@ -381,29 +279,6 @@ test "a very long way home earns 1 point, and not 1 points" {
   expect player.screen().contains("Home in 204 steps! You earn 1 point.")
 }
 
-// Only the disk is drawn in colors of its own. The words use the terminal's.
-fn is_disk(cell: Cell) -> Bool { cell.style.color is :rgb(_, _, _) }
-
-data Bounds { left: Int, top: Int, right: Int, bottom: Int }
-
-// Returns none if there's no disk.
-fn disk_bounds(frame: tui.Frame) -> Bounds? {
-  cells = cells_in(frame).filter(is_disk)
-  (columns, rows) = (cells.map(cell => cell.column), cells.map(cell => cell.row))
-  Bounds {
-    left: try columns.min(),
-    top: try rows.min(),
-    right: try columns.max(),
-    bottom: try rows.max(),
-  }
-}
-
-// Returns all that can be read outside the disk, with one space between words.
-fn words_in(frame: tui.Frame) -> Text {
-  words_of(cells_in(frame).filter(cell => not is_disk(cell)))
-}
-
-const enlarge = "Enlarge the window to see the maze."
 const brief_keys: List<Text> = ["↑↓ step", "←→ turn", "c chalk", "h hint", "g give up", "q quit"]
 
 test "at 40 by 24, the whole status and a hint can be read, and the disk stays put" {
@@ -437,76 +312,6 @@ test "at 30 by 12 and 20 by 24, the whole notice takes the disk's place, and key
   expect player.round().walker.maze.steps_home(player.pose().room) == 1
 }
 
-fn App.after(take self, actions: [Action]) -> App {
-  var app = self
-  for action in actions { app.act(action) }
-  app
-}
-
-// Returns a moment for each thing that practice can say.
-fn moments_of_practice(start: App) -> List<App> {
-  bumped = start.after([:move(:turn_right), :move(:forward), :move(:forward)])
-  expect bumped.news == :bumped
-  [start, start.after([:chalk]), bumped]
-}
-
-// Returns moments of a round that have its shortest and longest words, with up to 1,000 steps
-// wasted.
-fn moments_of_round(start: App, number: Size) -> List<App> {
-  var app = start
-  for _ in 1..number { app.win_round() }
-
-  var moments: List<App> = [app.after([:carry_on])]
-  app.start_search()
-  var winner = app, loser = app.after([:give_up])
-  winner.walk_home()
-  loser.follow_guide()
-  moments += [app, winner, loser]
-  loser.be_led()
-  moments.push(loser)
-
-  app.face_home()
-  for _ in 0..500 { app = app.after([:move(:forward), :move(:backward)]) }
-  app = app.after([:chalk, :hint])
-  for _ in 0..4 {
-    app.act(:move(:turn_right))
-    moments.push(app)
-  }
-
-  while app.news != :out_of_hints {
-    app.step_toward_home()
-    app.act(:hint)
-  }
-
-  moments.push(app)
-  app.walk_home()
-  moments + [app]
-}
-
-type Stage = practice | round(Size)
-
-fn moments_of(stage: Stage, start: App = App.new(7)) -> List<App> {
-  match stage {
-    :practice => moments_of_practice(start)
-    :round(number) => moments_of_round(start, number)
-  }
-}
-
-fn saved_game(earlier_best: Size = 0) -> App {
-  App.from_save(Save { game: App.new(7).save.game, earlier_best })
-}
-
-// The same moments in a saved game, and also a guide who waits.
-fn saved_moments_of(stage: Stage, earlier_best: Size) -> List<App> {
-  moments = moments_of(stage, saved_game(earlier_best))
-  moments + [App.from_save(moments[0].save)]
-}
-
-fn frame_of(app: App, columns: Int, rows: Int, has_save_failed: Bool = false) -> tui.Frame {
-  var player = Player.of(app, (columns, rows), has_save_failed)
-  player.frame()
-}
-
 const panel_keys: List<Text> = [
   "↑ w step forward",
   "↓ s step back",
@@ -518,7 +323,7 @@ const panel_keys: List<Text> = [
 ]
 
 // Expects every word, with no row ending between a number and its name or a key and its job.
-fn expect_all_words(app: App, frame: tui.Frame, has_save_failed: Bool) {
+fn expect_all_words(app: App, frame: Frame, has_save_failed: Bool) {
   round = app.round()
   var counts: List<Text> = if round.phase is :practice {
     ["Practice"]
@@ -573,8 +378,6 @@ test "30 columns show all the words whenever they show the disk, and so does the
   expect_readable(moments, 67, 18)
 }
 
-type Columns = Int where 20 <= it <= 100
-type Rows = Int where 2 <= it <= 30
 type EarlyRound = Int where 1 <= it <= 12
 
 test "any window shows a disk that stays put and all the words, or else the notice" (
@@ -587,7 +390,7 @@ test "any window shows a disk that stays put and all the words, or else the noti
 
 test "the notice gets its room before any other words do" {
   (columns, notice_rows) = each((1, 29), (7, 6), (12, 4), (20, 2), (34, 2), (35, 1), (80, 1))
-  for app in [App.new(7), App.new(7).after([:carry_on])] {
+  for app in [App.new(7), after(App.new(7), [:carry_on])] {
     for rows in 1..=notice_rows + 10 {
       letters = words_in(frame_of(app, columns, rows)).replace(" ", "")
       wanted = enlarge.replace(" ", "")
@@ -629,13 +432,6 @@ test "with Caps Lock on, a player can move, take a hint, chalk, give up and quit
   expect player.screen().contains("The guide has led you home.")
   _ = player.press("Q")
   expect player.session.has_quit()
-}
-
-// Returns the round and the screen that a key leaves, and whether it quit.
-fn outcome(app: App, key: Char) -> (Round, Text, Bool) {
-  var player = Player.of(app, (30, 16))
-  screen = player.press("{key}")
-  (player.round(), screen, player.session.has_quit())
 }
 
 test "each capital does just what its small letter does, in every phase of the game" {
@@ -725,7 +521,7 @@ test "the best is the higher of this game's score and an earlier game's" {
 test "a guide who was leading waits for Enter, which only sets it going again" {
   var app = saved_game()
   if each(true, false) { app.start_search() }
-  app = app.after([:carry_on, :give_up])
+  app = after(app, [:carry_on, :give_up])
   var player = Player.of(App.from_save(app.save), (80, 24))
   first = player.press("wasdchgr")
   expect first.contains("Press Enter to go on.") and player.wait(3s) == first
@@ -739,31 +535,9 @@ test "a window with one row beside the notice gives it to Not saved" {
   expect words_in(frame_of(saved_game(), 40, 2, has_save_failed: true)) == "Not saved {enlarge}"
 }
 
-fn Player.expect_words(edit self, phrases: [Str]) {
-  words = words_in(@frame())
-  for phrase in phrases { expect words.contains(phrase) }
-}
-
-// Waits until the guide has finished, and returns the moves that it made.
-fn Player.watch_guide(edit self) -> List<Text> {
-  var moves = List<Text>()
-  while @round().is_guides_turn() {
-    before = @pose()
-    _ = @wait(guide_pace)
-    moves.push(words_for(before, @pose()))
-  }
-
-  moves
-}
-
 fn Player.retry(edit self) {
   _ = @press("r")
   _ = @watch_guide()
-}
-
-fn Player.expect_after(edit self, keys: Str, phrases: [Str]) {
-  _ = @press(keys)
-  @expect_words(phrases)
 }
 
 test "r takes the points back and repeats the walk, and the short way then earns more" {
@@ -889,16 +663,6 @@ test "a small window says retry once, if it has a row left after the notice and 
   }
 }
 
-fn Player.resize(edit self, size: (Int, Int)) {
-  @set_size(size)
-  _ = @screen()
-}
-
-// Unlike `wait`, this lets a timer come round many times.
-fn Player.idle(edit self, seconds: Size) {
-  for _ in 0..5 * seconds { _ = @wait(200ms) }
-}
-
 test "the guide doesn't set out until the window is large enough for the maze" {
   var player = Player.new((80, 10), 7)
   _ = player.press("\r")
@@ -925,7 +689,7 @@ test "the guide stops while the window is too small, on the way out and on the w
 }
 
 test "a waiting guide needs just one Enter, which can be pressed while the maze is hidden" {
-  var app = saved_game().after([:carry_on])
+  var app = after(saved_game(), [:carry_on])
   for _ in 0..4 { app.follow_guide() }
   var player = Player.of(App.from_save(app.save), (80, 10))
   player.idle(1)
@@ -946,16 +710,6 @@ test "the guide stays put if the window shrinks just as its move falls due" {
   player.set_size((20, 2))
   _ = player.wait(guide_pace)
   expect player.pose() == before
-}
-
-// A key may be pressed and the window may change. Up to 1,275 ms then pass.
-data Spell { size: (Columns, Rows)?, key: u8?, fives_of_ms: u8 }
-
-fn Spell.time(self) -> Duration { 5ms * Int(@fives_of_ms) }
-
-// Any number picks one of the game's keys. The view doesn't run until the next frame.
-fn Player.send_any_key(edit self, choice: u8) {
-  @session.send_event(:key(bindings[choice % bindings.size].0, :plain))
 }
 
 test "the guide moves only once the maze has been on the screen for a whole pause" (

@@ -41,3 +41,31 @@ pub fn words_of(cells: [Cell]) -> Text {
 
   text.words().list().join(" ")
 }
+
+// Only the disk is drawn in colors of its own. The words use the terminal's.
+pub fn is_disk(cell: Cell) -> Bool { cell.style.color is :rgb(_, _, _) }
+
+pub fn is_hint(cell: Cell) -> Bool { cell.style.color == hint_green }
+
+pub fn is_mark_a(cell: Cell) -> Bool { cell.glyph == 'A' and cell.style.background == chalk_cyan }
+
+pub fn is_home(cell: Cell) -> Bool { cell.glyph == '⌂' and cell.style.background == home_gold }
+
+pub data Bounds { left: Int, top: Int, right: Int, bottom: Int }
+
+// Returns none if there's no disk.
+pub fn disk_bounds(frame: Frame) -> Bounds? {
+  cells = cells_in(frame).filter(is_disk)
+  (columns, rows) = (cells.map(cell => cell.column), cells.map(cell => cell.row))
+  Bounds {
+    left: try columns.min(),
+    top: try rows.min(),
+    right: try columns.max(),
+    bottom: try rows.max(),
+  }
+}
+
+// Returns all that can be read outside the disk, with one space between words.
+pub fn words_in(frame: Frame) -> Text {
+  words_of(cells_in(frame).filter(cell => not is_disk(cell)))
+}
