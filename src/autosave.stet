@@ -1,117 +1,96 @@
-// Saves the game while it's played. The saving has a task of its own, so keys never wait for a
-// disk.
+// Saves the game while it's played. The saver is a task of its own, so keys never wait for a disk.
+//
+// The view and the saver share only the Handover, and use it in this order:
+// 1. The view calls `offer` after every pass, which leaves a copy of the game if it has changed.
+// 2. The saver waits until `next_try` is due, and then calls `take_newer` and writes the file.
+// 3. The saver calls `report`, and the view reads `has_failed` to say "Not saved".
+// 4. Those repeat until the view ends and `close` is called. The last try is then up to main.
+//
+// At Ctrl-Z, the view calls `rush` and waits, so that steps 2 and 3 happen at once.
 import screen_io { ScreenIo }
 import tasks { Notify }
-import extra/term_ui as ui
 import ./app { App }
 import ./save { Save }
-import ./save_file { SaveFile }
+import ./save_file { Problem, SaveFile }
 
 // The pause after each try, so that a run of keys is saved together.
 const save_interval = 500ms
 
-// What passes between the view and the task that saves.
-pub shared port Handover = Tray {
-  changes_handed,
-  hand,
-  take_waiting,
-  rush,
-  is_rushed,
-  end_rush,
-  close,
-  is_closed,
-  is_idle,
-  has_failed,
-  set_failed,
-}
+// Each side is woken when it has something new to act on.
+const saver_waker = Notify.new()
+pub const view_waker = Notify.new()
+
+pub shared port Handover = Tray { offer, next_try, take_newer, report, has_failed, rush, close }
 
 pub type Tray {
-  changes: Size = 0,
-  waiting: Save? = none,
-  // Whether the view is waiting for a try that begins now.
-  is_urgent: Bool = false,
-  is_open: Bool = true,
-  is_failing: Bool,
-  wakers: Wakers,
+  changes_offered: Size = 0,
+  newer: Save? = none,
+  last_problem: Problem? = none,
+  is_rushed: Bool = false,
+  is_closed: Bool = false,
 }
 
-// Each side is woken when it has something new to act on.
-pub data Wakers { saver: Notify, view: Notify }
+// When the saver should next write the file.
+pub type NextTry = not_needed | after_pause | at_once | no_more
 
-pub fn Tray.new(is_failing: Bool, wakers: Wakers) -> Tray { Tray { is_failing, wakers } }
+pub fn Tray.new(last_problem: Problem?) -> Tray { Tray { last_problem } }
 
-fn Tray.changes_handed(self) -> Size { @changes }
-
-fn Tray.hand(edit self, take save: Save, changes: Size) {
-  (@waiting, @changes) = (save, changes)
-  @wakers.saver.wake_all()
+fn Tray.offer(edit self, app: App) {
+  if app.changes == @changes_offered { return }
+  (@newer, @changes_offered) = (app.save, app.changes)
+  saver_waker.wake_all()
 }
 
-fn Tray.take_waiting(edit self) -> Save? { @waiting.take() }
+fn Tray.next_try(self) -> NextTry {
+  if @is_closed { return :no_more }
+  if @is_rushed { return :at_once }
+  if @newer is not none or @has_failed() { :after_pause } else { :not_needed }
+}
+
+fn Tray.take_newer(edit self) -> Save? { @newer.take() }
+
+// A rush that came during this try may be for a newer game, so only a rushed try ends one.
+fn Tray.report(edit self, problem: Problem?, was_rushed: Bool) {
+  if was_rushed or (problem is not none) != @has_failed() { view_waker.wake_all() }
+  if was_rushed { @is_rushed = false }
+  @last_problem = problem
+}
+
+fn Tray.has_failed(self) -> Bool { @last_problem is not none }
 
 fn Tray.rush(edit self) {
-  @is_urgent = true
-  @wakers.saver.wake_all()
-}
-
-fn Tray.is_rushed(self) -> Bool { @is_urgent }
-
-fn Tray.end_rush(edit self) {
-  @is_urgent = false
-  @wakers.view.wake_all()
+  @is_rushed = true
+  saver_waker.wake_all()
 }
 
 fn Tray.close(edit self) {
-  @is_open = false
-  @wakers.saver.wake_all()
+  @is_closed = true
+  saver_waker.wake_all()
 }
 
-fn Tray.is_closed(self) -> Bool { not @is_open }
-
-fn Tray.is_idle(self) -> Bool { @is_open and @waiting is none and not @is_urgent }
-
-fn Tray.has_failed(self) -> Bool { @is_failing }
-
-fn Tray.set_failed(edit self, is_failing: Bool) {
-  if is_failing != @is_failing { @wakers.view.wake_all() }
-  @is_failing = is_failing
-}
-
-// The view calls this on every pass. It quits the view if a signal has canceled it.
-pub fn hand_over_changes(app: App) {
-  if app.changes != Handover.changes_handed() { Handover.hand(app.save, app.changes) }
-
-  // `ui.run` handles all the keys that have piled up before it waits, which can take many seconds
-  // far from home. Saving and signals can't wait for that.
-  if not tasks.yield_now() { ui.quit() }
-}
-
-// Saves each game that's handed over, and tries again after a failure, until the view has ended.
-pub fn keep_saving(edit file: SaveFile, take first: Save, waker: Notify) {
+// Saves each game that's offered, and tries again after a failure, until the view has ended.
+pub fn keep_saving(edit file: SaveFile, take first: Save) {
   var latest = first
   loop {
-    _ = waker.wait_until(save_interval, () => Handover.is_closed() or Handover.is_rushed())
-    if not Handover.has_failed() { _ = waker.wait_until(forever, () => not Handover.is_idle()) }
+    _ = saver_waker.wait_until(save_interval, () => Handover.next_try() is :at_once | :no_more)
+    _ = saver_waker.wait_until(forever, () => Handover.next_try() is not :not_needed)
+    due = Handover.next_try()
+    if due is :no_more or tasks.is_canceled() { return }
 
-    if Handover.is_closed() or tasks.is_canceled() { return }
-
-    // A rush that comes during this try may be for a newer game, so it needs the next one.
-    is_rushed = Handover.is_rushed()
-    if Handover.take_waiting() is some(newer) { latest = newer }
-    Handover.set_failed(file.try_to_store(latest) is not none)
-    if is_rushed { Handover.end_rush() }
+    if Handover.take_newer() is some(newer) { latest = newer }
+    Handover.report(file.try_to_store(latest), was_rushed: due is :at_once)
   }
 }
 
 // Wraps the screen, so that Ctrl-Z waits for a try at saving. A suspended game can't save itself.
-pub data SavingScreen { waker: Notify }
+pub data SavingScreen {}
 
 pub SavingScreen is ScreenIo {
   forward size, palette, is_full_screen, hold, release, draw, write, read, wait_for_resize
 
   fn suspend(self) -> ScreenIo.suspend {
     Handover.rush()
-    _ = @waker.wait_until(forever, () => not Handover.is_rushed())
+    _ = view_waker.wait_until(forever, () => Handover.next_try() is not :at_once)
     ScreenIo.suspend()
   }
 }

@@ -8,7 +8,7 @@ import tasks
 import terminal
 import extra/term_ui as ui
 import ./app { App }
-import ./autosave { Handover, SavingScreen, Tray, Wakers }
+import ./autosave { Handover, SavingScreen, Tray }
 import ./game { Game }
 import ./save { OtherSeed, Save }
 import ./save_file { Problem, SaveFile }
@@ -58,6 +58,13 @@ fn play_unsaved(seed: u64) -> u8 {
   }))
 }
 
+// `ui.run` only notices a signal once it has taken all the keys that are waiting. That can be
+// longer than `time_to_stop`, and the program would then be ended before its last try at saving.
+// test/rush.stet shows it.
+fn quit_if_signaled() {
+  if not tasks.yield_now() { ui.quit() }
+}
+
 // Runs the view, and saves beside it. Returns how the view ended, and the game as it was then.
 fn run_and_save(start: Save, edit file: SaveFile, screen: terminal.Screen) -> (ui.Ending, Save) {
   first_problem = file.try_to_store(start)
@@ -65,21 +72,21 @@ fn run_and_save(start: Save, edit file: SaveFile, screen: terminal.Screen) -> (u
   // If there was no save, another game may have made one since.
   if first_problem is some(problem) and problem is :in_use | :replaced { fail problem }
 
-  wakers = Wakers { saver: tasks.Notify.new(), view: tasks.Notify.new() }
-  with Handover = Tray.new(first_problem is not none, wakers) {
+  with Handover = Tray.new(first_problem) {
     (_, outcome) = tasks.all(
-      () => autosave.keep_saving(edit file, start, wakers.saver),
+      () => autosave.keep_saving(edit file, start),
       () => {
         var state = view.State.new(App.from_save(start))
-        options = ui.Options { ..screen_options, redraw_on: wakers.view }
+        options = ui.Options { ..screen_options, redraw_on: autosave.view_waker }
         ending = with ScreenIo = screen.io() {
-          with ScreenIo = SavingScreen { waker: wakers.view } {
+          with ScreenIo = SavingScreen {} {
             ui.run(
               edit state,
               options,
               (edit draft, edit provider) => with ui.View = edit provider {
                 view.show(edit draft, ScreenIo.size(), has_save_failed: Handover.has_failed())
-                autosave.hand_over_changes(draft.app)
+                Handover.offer(draft.app)
+                quit_if_signaled()
               },
             )
           }
