@@ -35,6 +35,9 @@ pub type NextTry = not_needed | after_pause | at_once | no_more
 
 pub fn Tray.new(last_problem: Problem?) -> Tray { Tray { last_problem } }
 
+// A game with no save file has no saver to wait for.
+pub fn Tray.without_saver() -> Tray { Tray { is_closed: true } }
+
 fn Tray.offer(edit self, app: App) {
   if app.changes == @changes_offered { return }
   (@newer, @changes_offered) = (app.save, app.changes)

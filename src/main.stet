@@ -9,7 +9,6 @@ import terminal
 import extra/term_ui as ui
 import ./app { App }
 import ./autosave { Handover, SavingScreen, Tray }
-import ./game { Game }
 import ./save { OtherSeed, Save }
 import ./save_file { Problem, SaveFile }
 import ./view
@@ -25,8 +24,6 @@ Options is cli.Cli { seed as "--seed N", save as "--save FILE" }
 
 // How long the program has to finish after a signal such as SIGTERM.
 const time_to_stop = 5s
-
-const screen_options = ui.Options { uses_mouse: false }
 
 data NoScreen { reason: LogLine }
 
@@ -49,13 +46,28 @@ table exit_code(ending: ui.Ending) -> u8 {
   :interrupted => 130  // as a shell reports Ctrl-C
 }
 
-fn play_unsaved(seed: u64) -> u8 {
-  var state = view.State.new(App.new(seed))
-  exit_code(on_screen(screen => with ScreenIo = screen.io() {
-    ui.run(edit state, screen_options, (edit draft, edit provider) => with ui.View = edit provider {
-      view.show(edit draft, ScreenIo.size())
-    })
-  }))
+// Runs the view until it ends. Returns how it ended, and the game as it was then.
+fn run_view(take app: App, screen: terminal.Screen) -> (ui.Ending, Save) {
+  var state = view.State.new(app)
+  options = ui.Options { uses_mouse: false, redraw_on: autosave.view_waker }
+  ending = with ScreenIo = screen.io() {
+    with ScreenIo = SavingScreen {} {
+      ui.run(edit state, options, (edit draft, edit provider) => with ui.View = edit provider {
+        run_pass(edit draft)
+      })
+    }
+  }
+
+  // A view that quit because of a signal wasn't quit by the player.
+  (if tasks.is_canceled() { ui.Ending.interrupted } else { ending }, state.app.save)
+}
+
+fn run_pass(edit state: view.State) {
+  view.show(edit state, ScreenIo.size(), has_save_failed: Handover.has_failed())
+  if state.app.has_save_file {
+    Handover.offer(state.app)
+    quit_if_signaled()
+  }
 }
 
 // `ui.run` only notices a signal once it has taken all the keys that are waiting. That can be
@@ -65,71 +77,64 @@ fn quit_if_signaled() {
   if not tasks.yield_now() { ui.quit() }
 }
 
-// Runs the view, and saves beside it. Returns how the view ended, and the game as it was then.
-fn run_and_save(start: Save, edit file: SaveFile, screen: terminal.Screen) -> (ui.Ending, Save) {
+fn play_unsaved(seed: u64) -> u8 {
+  exit_code(on_screen(screen => with Handover = Tray.without_saver() {
+    run_view(App.new(seed), screen).0
+  }))
+}
+
+// What there is to say once a saved game has left the screen. `round` is none in practice.
+data Outcome { ending: ui.Ending, last_problem: Problem?, round: Size?, score: Size, seed: u64 }
+
+// Saves before the view runs, beside it and after it.
+fn run_and_save(start: Save, edit file: SaveFile, screen: terminal.Screen) -> Outcome {
   first_problem = file.try_to_store(start)
 
   // If there was no save, another game may have made one since.
   if first_problem is some(problem) and problem is :in_use | :replaced { fail problem }
 
-  with Handover = Tray.new(first_problem) {
-    (_, outcome) = tasks.all(
+  (_, (ending, last)) = with Handover = Tray.new(first_problem) {
+    tasks.all(
       () => autosave.keep_saving(edit file, start),
       () => {
-        var state = view.State.new(App.from_save(start))
-        options = ui.Options { ..screen_options, redraw_on: autosave.view_waker }
-        ending = with ScreenIo = screen.io() {
-          with ScreenIo = SavingScreen {} {
-            ui.run(
-              edit state,
-              options,
-              (edit draft, edit provider) => with ui.View = edit provider {
-                view.show(edit draft, ScreenIo.size(), has_save_failed: Handover.has_failed())
-                Handover.offer(draft.app)
-                quit_if_signaled()
-              },
-            )
-          }
-        }
-
+        ended = run_view(App.from_save(start), screen)
         Handover.close()
-
-        // A view that quit because of a signal wasn't quit by the player.
-        (if tasks.is_canceled() { ui.Ending.interrupted } else { ending }, state.app.save)
+        ended
       },
     )
+  }
 
-    outcome
+  game = last.game
+  Outcome {
+    ending,
+    last_problem: file.try_to_store(last),
+    round: if game.round.phase is :practice { none } else { game.round.number },
+    score: game.score(),
+    seed: game.seed,
   }
 }
 
 // Nothing is written until the terminal is ready, so that a start that fails changes nothing.
 fn play_saved(options: Options, edit file: SaveFile) -> u8 {
   start = save.opening(file.load(), options.new, options.seed, Random.bytes(8).load_le64(0))
-  var last = start
-  (ending, last_problem) = on_screen(screen => {
-    (ending, reached) = run_and_save(start, edit file, screen)
-    last = reached
-    (ending, file.try_to_store(last))
-  })
-
-  if last_problem is some(problem) {
+  outcome = on_screen(screen => run_and_save(start, edit file, screen))
+  if outcome.last_problem is some(problem) {
     Log.line("curved-maze: can't save to {file.name()}: {problem}")
-    return if ending is :quit { 1 } else { exit_code(ending) }
+    return if outcome.ending is :quit { 1 } else { exit_code(outcome.ending) }
   }
 
-  if ending is :quit { Console.print(farewell(last.game)) }
-  exit_code(ending)
+  if outcome.ending is :quit { Console.print(farewell(outcome)) }
+  exit_code(outcome.ending)
 }
 
-fn farewell(game: Game) -> Text {
-  progress: Text = if game.round.phase is :practice {
-    "practice"
+fn farewell(outcome: Outcome) -> Text {
+  progress: Text = if outcome.round is some(number) {
+    "round {number}, score {outcome.score}"
   } else {
-    "round {game.round.number}, score {game.score()}"
+    "practice"
   }
 
-  "Saved {progress}, seed {game.seed}. Use --new to start over."
+  "Saved {progress}, seed {outcome.seed}. Use --new to start over."
 }
 
 fn play(options: Options) -> u8 {
