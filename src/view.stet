@@ -18,13 +18,21 @@ pub fn State.new(take app: App) -> State { State { app } }
 pub fn show(edit state: State, size: (Int, Int), has_save_failed: Bool = false) {
   edit app = state.app
   edit cache = state.cache
-  screen = Layout.new(app, has_save_failed, size.0, size.1)
-  screen.show(width => ui.canvas(width: width, (edit frame) => cache.paint(edit frame, app)))
-  if not screen.shows_maze() { cache.clear() }
+
+  // A layout may have no disk, and even one that has doesn't paint it in its very first pass.
+  var is_maze_shown = false
+  Layout.new(app, has_save_failed, size.0, size.1).show(width => {
+    ui.canvas(width: width, (edit frame) => {
+      cache.paint(edit frame, app)
+      is_maze_shown = true
+    })
+  })
+
+  if not is_maze_shown { cache.clear() }
 
   keys.handle(edit app)
   timers.advance_glide(edit app)
 
   // The guide never moves while the maze can't be seen.
-  if screen.shows_maze() { timers.advance_guide(edit app) }
+  if is_maze_shown { timers.advance_guide(edit app) }
 }

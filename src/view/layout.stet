@@ -47,8 +47,6 @@ pub fn Layout.new(app: App, has_save_failed: Bool, columns: Size, rows: Size) ->
   :notice((around.above + lines.centered(notice, around.gap) + around.below).first_items(rows))
 }
 
-pub fn Layout.shows_maze(self) -> Bool { self is not :notice(_) }
-
 fn panel(app: App, has_save_failed: Bool, rows: Size) -> Panel {
   var title: Line = [Run { text: words.title, style: heading }]
   if has_save_failed { title += [Run { text: "  " }] + not_saved }

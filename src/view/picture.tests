@@ -147,3 +147,12 @@ test "except on a glide's first frame, the screen is what it would be with no pi
     expect cells_in(player.frame()) == cells_in(fresh)
   }
 }
+
+test "a glide doesn't start from a picture that was showing before the disk was hidden" {
+  var player = Player.new()
+  _ = player.screen()
+  player.resize((20, 4))
+  _ = player.press("www")
+  player.resize((80, 24))
+  expect cells_in(player.frame()) == cells_in(frame_of(player.state.app, 80, 24))
+}

@@ -9,7 +9,7 @@ pub fn advance_glide(edit app: App) {
 }
 
 // The timer is named after the phase, so that each of the guide's walks begins with a full pause.
-// It's dropped by any pass that doesn't call this, so there's a full pause after that too.
+// It's dropped while the view doesn't call this, so there's a full pause after that too.
 pub fn advance_guide(edit app: App) {
   if app.is_guide_leading() and ui.every(app.round().phase.name, guide_pace) { app.follow_guide() }
 }
