@@ -1,12 +1,11 @@
 // These tests run the real main as processes that share a simulated disk.
 import file_details
 import io
-import extra/tui
-import server/scenarios { HostProcess, main_host, read_file_bytes, wait, write_file }
+import server/scenarios { main_host, read_file_bytes, wait, write_file }
 import ./app { Action, App }
 import ./game { Game }
-import ./helpers/cells { Cell, cells_in, leave_screen, panel_column, words_of }
 import ./helpers/seed_7
+import ./helpers/sitting { sit }
 import ./main as program
 import ./save { Save }
 
@@ -17,75 +16,24 @@ fn sittings(scene: fn()) {
   scenarios.run(program.main, autostart: false, settings: ["HOME=/home/me"], scene)
 }
 
-// `pane` is a terminal emulator, which has played the first `played` bytes of the output.
-type Sitting { process: HostProcess, pane: tui.Pane = tui.Pane.new(80, 24, 0), played: Size = 0 }
-
-fn sit(arguments: Str) -> Sitting {
-  process = scenarios.start_command(arguments, has_terminal: true)
-  wait(250ms)
-  Sitting { process }
+fn saved() -> Game {
+  Save.from_bytes(read_file_bytes("games/S") else panic("there's no save")).game
 }
 
-fn Sitting.cells(edit self) -> List<Cell> {
-  output = @process.terminal_output()
-  _ = @pane.push(output.bytes[@played..])
-  @played = output.size
-  cells_in(@pane.frame(0))
+fn saved_steps() -> Size { saved().round.walker.steps }
+
+fn block_folder() {
+  main_host().run_function(() => {
+    io.rename("games", "away")
+    io.save("games", "")
+  })
 }
 
-// Blank cells are left out, since a row may or may not end with some.
-fn Sitting.disk(edit self) -> List<Cell> {
-  @cells()
-    .filter(cell => cell.column < panel_column and (cell.glyph, cell.style) != (' ', tui.Style {}))
-}
-
-fn Sitting.disk_at_rest(edit self) -> List<Cell> {
-  wait(1s)
-  @disk()
-}
-
-fn Sitting.panel(edit self) -> Text {
-  words_of(@cells().filter(cell => cell.column >= panel_column))
-}
-
-// Types the keys, lets the view come to rest, and expects the words.
-fn Sitting.press(edit self, keys: Str, words: Str) {
-  @process.type_text(keys)
-  wait(250ms)
-  expect @panel().contains(words)
-}
-
-fn Sitting.wait_for(edit self, words: Str) {
-  for _ in 0..40 {
-    if @panel().contains(words) { return }
-    wait(800ms)
-  }
-
-  expect @panel().contains(words)
-}
-
-fn Sitting.be_led_out(edit self) {
-  @process.type_text("\r")
-  @wait_for("The guide has left you.")
-}
-
-// Returns what was printed on the ordinary screen.
-fn Sitting.ending(self, status: Int) -> Text {
-  expect @process.wait_for_exit(5s) == status
-  screens = @process.terminal_output().split_text(leave_screen).list()
-  expect screens.size > 1
-  screens[screens.size - 1].replace("\r\n", "\n")
-}
-
-fn Sitting.quit(self, keys_first: Str = "") -> Text {
-  @process.type_text("{keys_first}q")
-  @ending(0)
-}
-
-fn Sitting.kill_after(self, time: Duration) {
-  wait(time)
-  @process.signal(:kill)
-  expect @process.wait_for_exit(1s) is not none
+fn put_folder_back() {
+  main_host().run_function(() => {
+    io.remove("games")
+    io.rename("away", "games")
+  })
 }
 
 fn expect_refusal(arguments: Str, reason: Str) {
@@ -219,17 +167,6 @@ test "the largest seed is played and saved, and one that's greater is refused" w
   })
 }
 
-// Presses Enter, and expects what the guide says after each move of its walk out.
-fn Sitting.expect_walk(edit self, moves: [Text]) {
-  @process.type_text("\r")
-  wait(400ms)
-  for at, move in moves {
-    wait(800ms)
-    words = if at == moves.size - 1 { "has left you" } else { move }
-    expect @panel().contains("The guide {words}.")
-  }
-}
-
 test "the guide waits where it was, on the way out and on the way home" with scenarios {
   set_time_limit(120s)
   sittings(() => {
@@ -316,20 +253,6 @@ test "with no options the game is saved, and its seed alone plays that maze and 
   })
 }
 
-fn block_folder() {
-  main_host().run_function(() => {
-    io.rename("games", "away")
-    io.save("games", "")
-  })
-}
-
-fn put_folder_back() {
-  main_host().run_function(() => {
-    io.remove("games")
-    io.rename("away", "games")
-  })
-}
-
 test "the screen says Not saved until a try succeeds, and q says if the last one failed"
     with scenarios {
   sittings(() => {
@@ -390,12 +313,6 @@ test "a file that takes the save's place during play is left alone" with scenari
   })
 }
 
-fn saved() -> Game {
-  Save.from_bytes(read_file_bytes("games/S") else panic("there's no save")).game
-}
-
-fn saved_steps() -> Size { saved().round.walker.steps }
-
 test "the save is never two seconds behind keys that keep coming, and an idle game writes nothing"
     with scenarios {
   sittings(() => {
@@ -443,23 +360,6 @@ test "of two games that start at once, one plays and the other is refused" with 
     expect games.count(game => game.exit_code() is none) == 1
     expect games.count(game => game.exit_code() == 1) == 1
   })
-}
-
-// Presses Ctrl-Z. A simulated process doesn't stop itself, so it's stopped as it leaves the screen.
-fn Sitting.suspend(self, keys_first: Str = "") {
-  times_left = @process.terminal_output().count(leave_screen)
-  @process.type_text("{keys_first}\x1a")
-  for _ in 0..1000 {
-    wait(10ms)
-    if @process.terminal_output().count(leave_screen) > times_left { return @process.signal(:stop) }
-  }
-
-  panic("it didn't suspend")
-}
-
-fn Sitting.resume(self) {
-  @process.signal(:cont)
-  wait(250ms)
 }
 
 test "Ctrl-Z saves before it suspends, and the save stays in use" with scenarios {
